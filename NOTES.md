@@ -1,0 +1,26 @@
+# Notes
+
+## Open questions
+SPEC.md is silent on these. Each has the answer that the program gives today.
+
+- **When do votes settle a building?** When more than half of them give the same answer, and
+  "obscured" counts as an answer. So one vote is enough until someone disagrees, and one
+  "undamaged" against one "obscured" is a dispute. Should a grade need several votes?
+- **What if validators disagree?** The latest ruling stands. A validator may also rule that a
+  building is obscured, since otherwise nobody could undo a grade that was given to a cloud.
+- **How does the service know of buildings that nobody has seen?** The admin registers them all
+  beforehand. A range covers only registered buildings, so a district that's half registered looks
+  less damaged than it may be. Register all of it before anyone relies on the ranking.
+- **What does "worse" compare?** The number of destroyed buildings, and not their share.
+- **Which squares "most affect the ranking"?** Those whose uncertain buildings go furthest toward
+  separating the districts whose ranges overlap.
+
+## Rules that must always hold
+1. A place that nobody has seen never looks undamaged.
+2. Each volunteer has one vote per building, and nobody else can cast or change it.
+3. A validator's grade overrides the votes, and only a validator can give one.
+4. A building's verdict always follows from its current votes and ruling, however many people act
+   at once.
+5. Unseen, obscured and disputed buildings widen a range by exactly their number.
+6. One district is declared worse than another only when their ranges don't overlap.
+7. Validators aren't sent to a square that can't affect the ranking while there's one that can.
