@@ -22,12 +22,22 @@ const admin_id: Str = "(admin)"
 
 pub type Admin = Staff<Text>
 
+data TokenOwner is Row { name: Text, role: Role }
+
+// The admin's token is a setting. Every other is stored, as its hash.
 pub fn sign_in(request: http.SignInRequest, admin_token: keys.Key) -> auth.SignIn<Text> {
   proof = auth.verify_key("ADMIN_TOKEN", request.bearer(), admin_token) catch e {
     return auth.key_unavailable(e)
   }
 
-  auth.by_proof_lookup(proof, _ => :found(copy admin_id, admin_rank))
+  if proof is not none {
+    return auth.by_proof_lookup(proof, _ => :found(copy admin_id, admin_rank))
+  }
+
+  auth.by_hash(request.bearer(), hash => {
+    owner = Accounts.whole().find_by_token<TokenOwner>("token_hash", hash) else return :unknown
+    :found(owner.name, Int(owner.role))
+  })
 }
 
 // ## Tables

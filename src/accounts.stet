@@ -1,5 +1,6 @@
 // The admin adds accounts, and hands out their tokens.
 import json { Json }
+import server/auth
 import server/db { Tx }
 import server/http
 import server/verbs { Verbs }
@@ -8,6 +9,7 @@ import ./code { Code }
 
 pub fn add_routes(edit router: http.Router<Text>) {
   router.change("PUT /accounts/:name", set_account)
+  router.change("POST /accounts/:name/token", replace_token)
 }
 
 data Settings is Json { role: Role }
@@ -20,4 +22,13 @@ fn set_account(admin: Admin, edit tx: Tx, name: Code, settings: Settings) -> Acc
     on conflict (name) do update set role = excluded.role
     """)
   Account { name, role: settings.role }
+}
+
+// The account's last token stops working, so this is also how to shut someone out.
+fn replace_token(admin: Admin, edit tx: Tx, name: Code) -> http.Response {
+  token = auth.new_token()
+  tx.must_change(
+    "update {access.accounts(admin)} set token_hash = {token.hash} where name = {name}"
+  )
+  http.json_with_token(201, "token", token)
 }

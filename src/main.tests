@@ -1,32 +1,0 @@
-// These tests run the real server beside an empty database, on a simulated network and clock.
-import keys { FakeKeys }
-import server/db { Schema }
-import server/scenarios { TestClient, anonymous, as_user }
-import server/test_db
-
-with scenarios
-
-const admin_token: Str = "the admin's token for tests"
-
-// The test database accepts any client, so its password is empty.
-with Keys, KeyChecks =
-  FakeKeys.with_keys([("DATABASE_URL", "".bytes), ("ADMIN_TOKEN", admin_token.bytes)])
-
-fn with_server(scene: fn()) { test_db.run(main, database.Migrations.steps, scene) }
-
-fn with_token(name: Str, token: Str) -> TestClient {
-  as_user(name).with_header("authorization", "Bearer {token}")
-}
-
-fn admin() -> TestClient { with_token("admin", admin_token) }
-
-test "the admin adds an account, and can change its role" {
-  with_server(() => {
-    expect anonymous().put("/accounts/ann", `{"role":"volunteer"}`).status() == 401
-    expect admin().put("/accounts/ann", `{"role":"volunteer"}`).text_at("role") == "volunteer"
-    expect admin().put("/accounts/ann", `{"role":"validator"}`).text_at("role") == "validator"
-    expect admin().put("/accounts/ann", `{"role":"admin"}`).status() == 400
-    expect admin().put("/accounts/Ann", `{"role":"volunteer"}`).status() == 404
-    expect test_db.rows("select name, role from account") == [["ann", "validator"]]
-  })
-}

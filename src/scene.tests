@@ -1,0 +1,35 @@
+// Helpers for the tests that run the real server beside an empty database, on a simulated network
+// and clock.
+import json
+import keys { FakeKeys }
+import server/db { Schema }
+import server/scenarios { TestClient, as_user }
+import server/test_db
+import ./access { Role }
+import ./database
+import ./main
+
+const admin_token: Str = "the admin's token for tests"
+
+// The test database accepts any client, so its password is empty.
+pub fn fake_keys() -> FakeKeys {
+  FakeKeys.with_keys([("DATABASE_URL", "".bytes), ("ADMIN_TOKEN", admin_token.bytes)])
+}
+
+pub fn with_server(scene: fn()) { test_db.run(main.main, database.Migrations.steps, scene) }
+
+fn with_token(name: Str, token: Str) -> TestClient {
+  as_user(name).with_header("authorization", "Bearer {token}")
+}
+
+pub fn admin() -> TestClient { with_token("admin", admin_token) }
+
+pub fn set_role(name: Str, role: Role) {
+  expect admin().put("/accounts/{name}", json.object().put("role", role).finish()).status() == 200
+}
+
+// Adds an account, and returns a client who is signed in to it.
+pub fn join(name: Str, role: Role) -> TestClient {
+  set_role(name, role)
+  with_token(name, admin().post("/accounts/{name}/token", "").text_at("token"))
+}
