@@ -52,3 +52,14 @@ Accounts is tables.OfMember {
 pub fn accounts(admin: Admin) -> sql.Writable<Accounts, sql.Everyone> {
   Accounts.whole().for_staff(admin)
 }
+
+pub type Buildings {}
+
+Buildings is tables.Shared {
+  name = "building"
+  fixed = ["code"]
+}
+
+pub fn buildings() -> sql.Rows<Buildings> { Buildings.rows().read_only() }
+
+pub fn buildings_to_register(_: Admin) -> sql.Writable<Buildings, sql.Everyone> { Buildings.rows() }

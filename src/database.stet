@@ -19,5 +19,21 @@ pub Migrations is db.Schema {
           token_hash bytea unique)
         """,
     ),
+    db.step(
+      "create_building",
+      """
+        create table building (
+          code text collate "C" primary key,
+          district text collate "C" not null,
+          village text collate "C" not null,
+          square text collate "C" not null,
+          latitude float8 not null,
+          longitude float8 not null,
+          verdict text not null default 'unseen' check (verdict in
+            ('unseen', 'disputed', 'obscured', 'undamaged', 'minor', 'major', 'destroyed')));
+        create index building_by_village on building (district, village);
+        create index building_by_square on building (square)
+        """,
+    ),
   ]
 }

@@ -11,11 +11,13 @@ import server/http
 import ./access
 import ./accounts
 import ./database
+import ./buildings
 
 fn add_routes(edit router: http.Router<Text>) {
   // Each write sets something to a value, so a client can send it again without a key.
   router.ignore_idempotency_keys()
   accounts.add_routes(edit router)
+  buildings.add_routes(edit router)
   router.health("/healthz", () => true)
 }
 

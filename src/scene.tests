@@ -3,7 +3,7 @@
 import json
 import keys { FakeKeys }
 import server/db { Schema }
-import server/scenarios { TestClient, as_user }
+import server/scenarios { Reply, TestClient, as_user }
 import server/test_db
 import ./access { Role }
 import ./database
@@ -32,4 +32,29 @@ pub fn set_role(name: Str, role: Role) {
 pub fn join(name: Str, role: Role) -> TestClient {
   set_role(name, role)
   with_token(name, admin().post("/accounts/{name}/token", "").text_at("token"))
+}
+
+// Returns a building's JSON, from a line such as "b1 gorkha barpak s1", which has its code, its
+// district, its village and its square.
+pub fn site(line: Str) -> Text {
+  [code, district, village, square] = line.words().list() else panic("a site has four words")
+  json.object()
+    .put("code", code)
+    .put("district", district)
+    .put("village", village)
+    .put("square", square)
+    .put("latitude", 28.2)
+    .put("longitude", 84.75)
+    .finish()
+}
+
+pub fn batch(lines: [Str]) -> Text { `{"buildings":[` + lines.map(site).join(",") + "]}" }
+
+pub fn register(lines: [Str]) {
+  expect admin().post("/buildings", batch(lines)).int_at("registered") == lines.size
+}
+
+// Returns one field of each item in a reply's list, with spaces between them.
+pub fn column(reply: Reply, field: Str) -> Text {
+  List.filled_by(reply.int_at("items.size"), at => reply.text_at("items.{at}.{field}")).join(" ")
 }

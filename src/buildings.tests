@@ -1,0 +1,59 @@
+import keys
+import tasks
+import server/scenarios
+import ./scene { admin, batch, column, join, register, with_server }
+
+with scenarios, Keys, keys.KeyChecks = scene.fake_keys()
+
+test "new buildings are unseen, and can be listed by place" {
+  with_server(() => {
+    register(["b3 dhading tipling s2", "b1 gorkha barpak s1", "b2 gorkha laprak s2"])
+    ann = join("ann", :volunteer)
+    expect column(ann.get("/buildings"), "verdict") == "unseen unseen unseen"
+    expect ann.get("/buildings").json_at("items.0.longitude") == "84.75"
+    expect column(ann.get("/buildings?district=gorkha"), "code") == "b1 b2"
+    expect column(ann.get("/buildings?district=gorkha&village=laprak"), "code") == "b2"
+    expect column(ann.get("/buildings?square=s2&verdict=unseen"), "code") == "b2 b3"
+    expect column(ann.get("/buildings?verdict=undamaged"), "code") == ""
+
+    next = ann.get("/buildings?limit=2").text_at("next")
+    expect column(ann.get("/buildings?after={next}"), "code") == "b3"
+  })
+}
+
+test "a building that's registered again is moved, and not counted twice" {
+  with_server(() => {
+    register(["b1 gorkha barpak s1"])
+    register(["b1 dhading tipling s2"])
+    listed = admin().get("/buildings")
+    expect ["district", "village", "square"].map(field => column(listed, field))
+      == ["dhading", "tipling", "s2"]
+  })
+}
+
+test "a batch with one bad building registers none" {
+  with_server(() => {
+    good = batch(["b1 gorkha barpak s1", "b2 gorkha laprak s2"])
+    for (from, to) in [("b2", "b1"), ("laprak", "Laprak"), ("28.2", "90.1"), ("84.75", "-181")] {
+      expect admin().post("/buildings", good.replace(from, to)).status() == 400
+    }
+
+    expect column(admin().get("/buildings"), "code") == ""
+  })
+}
+
+test "only the admin registers buildings" {
+  with_server(() => {
+    for role in access.Role.all {
+      expect join(role.name, role).post("/buildings", batch(["b1 d v s"])).status() == 403
+    }
+  })
+}
+
+test "two batches of the same buildings can be sent at once" {
+  with_server(() => {
+    batches = [batch(["b1 d v s", "b2 d v s"]), batch(["b2 d v s", "b1 d v s"])]
+    expect tasks.map_index(2, at => admin().post("/buildings", batches[at]).status()) == [200, 200]
+    expect column(admin().get("/buildings"), "code") == "b1 b2"
+  })
+}
