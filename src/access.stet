@@ -1,12 +1,15 @@
 // Who is calling, and which rows they may reach. A statement takes each table from one of these
 // functions, so a handler can't write what its caller may not.
 
+import error
 import json { Json }
 import keys
 import sql { Row }
 import server/auth
-import server/http { Staff }
+import server/http { SignedIn, Staff }
 import server/tables
+import server/verbs
+import ./verdict { Answer }
 
 // ## Callers
 
@@ -21,6 +24,16 @@ pub const admin_rank = Role.all.size
 const admin_id: Str = "(admin)"
 
 pub type Admin = Staff<Text>
+
+pub check Volunteer { pub readonly caller: SignedIn<Text> }
+
+pub Volunteer is verbs.Caller<Text> {
+  checks = ["volunteer"]
+  fn admit(take by: SignedIn<Text>, _given: (), edit _tx: verbs.NoDatabase) -> Volunteer {
+    if by.role != Int(Role.volunteer) { fail error.forbidden("only a volunteer can vote") }
+    Volunteer { caller: by }
+  }
+}
 
 data TokenOwner is Row { name: Text, role: Role }
 
@@ -63,3 +76,22 @@ Buildings is tables.Shared {
 pub fn buildings() -> sql.Rows<Buildings> { Buildings.rows().read_only() }
 
 pub fn buildings_to_register(_: Admin) -> sql.Writable<Buildings, sql.Everyone> { Buildings.rows() }
+
+// For saving verdicts. package.stet lets only grading.stet call this.
+pub fn buildings_to_judge() -> sql.Writable<Buildings, sql.Everyone> { Buildings.rows() }
+
+pub type Votes {}
+
+Votes is tables.OfMember {
+  name = "vote"
+  member_column = "volunteer"
+}
+
+pub fn own_votes(caller: SignedIn<Text>) -> sql.Writable<Votes> { Votes.writable(caller.owner()) }
+
+pub data AnonymousVote is Row { answer: Answer }
+
+// Everyone's votes on one building, without who cast them.
+pub fn anonymous_votes(building: Str) -> sql.Rows<AnonymousVote> {
+  Votes.whole().any_owner_read("building = {building}")
+}

@@ -54,7 +54,7 @@ fn register_batch(admin: Admin, edit tx: Tx, batch: Batch) -> Registered {
   }
 }
 
-pub data Building is Json, Row {
+pub data Building is Json {
   code: Code,
   district: Code,
   village: Code,
@@ -63,6 +63,8 @@ pub data Building is Json, Row {
   longitude: Longitude,
   verdict: Verdict,
 }
+
+pub Building is Row { keyed_by = ["code"] }
 
 data Filter is http.Query {
   district: Code? = none,

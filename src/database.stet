@@ -35,5 +35,16 @@ pub Migrations is db.Schema {
         create index building_by_square on building (square)
         """,
     ),
+    db.step(
+      "create_vote",
+      """
+        create table vote (
+          building text collate "C" not null references building,
+          volunteer text not null references account,
+          answer text not null check (answer in
+            ('obscured', 'undamaged', 'minor', 'major', 'destroyed')),
+          constraint one_vote_each primary key (building, volunteer))
+        """,
+    ),
   ]
 }

@@ -11,6 +11,7 @@ import server/http
 import ./access
 import ./accounts
 import ./database
+import ./grading
 import ./buildings
 
 fn add_routes(edit router: http.Router<Text>) {
@@ -18,6 +19,7 @@ fn add_routes(edit router: http.Router<Text>) {
   router.ignore_idempotency_keys()
   accounts.add_routes(edit router)
   buildings.add_routes(edit router)
+  grading.add_routes(edit router)
   router.health("/healthz", () => true)
 }
 

@@ -8,6 +8,7 @@ import server/test_db
 import ./access { Role }
 import ./database
 import ./main
+import ./verdict { Answer }
 
 const admin_token: Str = "the admin's token for tests"
 
@@ -57,4 +58,10 @@ pub fn register(lines: [Str]) {
 // Returns one field of each item in a reply's list, with spaces between them.
 pub fn column(reply: Reply, field: Str) -> Text {
   List.filled_by(reply.int_at("items.size"), at => reply.text_at("items.{at}.{field}")).join(" ")
+}
+
+fn submission(answer: Answer) -> Text { json.object().put("answer", answer).finish() }
+
+pub fn vote(client: TestClient, building: Str, answer: Answer) -> Reply {
+  client.put("/buildings/{building}/vote", submission(answer))
 }

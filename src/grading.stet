@@ -1,0 +1,65 @@
+// Volunteers' votes, and the verdicts that follow from them.
+import error
+import json { Json }
+import server/db { Tx }
+import server/http { SignedIn }
+import server/verbs { Verbs }
+import ./access { Volunteer }
+import ./buildings { Building }
+import ./code { Code }
+import ./verdict { Answer, Verdict }
+
+pub fn add_routes(edit router: http.Router<Text>) {
+  router.query("GET /buildings/:code", show_building)
+  router.change("PUT /buildings/:code/vote", cast_vote)
+  router.change("DELETE /buildings/:code/vote", withdraw_vote)
+}
+
+data Submission is Json { answer: Answer }
+data Outcome is Json { verdict: Verdict }
+
+fn cast_vote(volunteer: Volunteer, edit tx: Tx, code: Code, sent: Submission) -> Outcome {
+  reconsider(edit tx, code, same => {
+    same.execute("""
+      insert into {access.own_votes(volunteer.caller)} (building, answer)
+      values ({code}, {sent.answer})
+      on conflict (building, volunteer) do update set answer = excluded.answer
+      """)
+  })
+}
+
+// Anyone may withdraw their own, since a volunteer may have been given another role since.
+fn withdraw_vote(caller: SignedIn<Text>, edit tx: Tx, code: Code) -> Outcome {
+  reconsider(edit tx, code, same => {
+    same.execute("delete from {access.own_votes(caller)} where building = {code}")
+  })
+}
+
+// Makes a change to a building's evidence, and saves the verdict that follows. The building is
+// locked first, so that those who grade it take turns, and each sees what the last one saved.
+fn reconsider(edit tx: Tx, code: Code, change: fn(edit Tx) fails error.Error) -> Outcome {
+  rows = access.buildings_to_judge()
+  before = error.found(tx.find_for_update<Building>(rows, code))
+  change(edit tx)
+  after = verdict.reach(votes_on(edit tx, code), none)
+  tx.save(rows, before, Building { ..copy before, verdict: after })
+  Outcome { verdict: after }
+}
+
+fn votes_on(edit tx: Tx, code: Code) -> List<Answer> {
+  tx.all<Answer>("select answer from {access.anonymous_votes(code)}")
+}
+
+data Evidence { building: Building, votes: Map<Text, Int>, my_vote: Answer? }
+Evidence is Json { writes_null = true }
+
+fn show_building(caller: SignedIn<Text>, edit tx: Tx, code: Code) -> Evidence {
+  building = error.found(tx.find<Building>(access.buildings(), code))
+  votes = votes_on(edit tx, code)
+  mine = access.own_votes(caller).read_only()
+  Evidence {
+    building,
+    votes: Map.of(Answer.all, answer => (copy answer.name, votes.count(vote => vote == answer))),
+    my_vote: tx.one<Answer>("select answer from {mine} where building = {code}"),
+  }
+}

@@ -1,0 +1,98 @@
+import keys
+import tasks
+import server/scenarios { anonymous }
+import ./scene { admin, join, register, set_role, vote, with_server }
+
+with scenarios, Keys, keys.KeyChecks = scene.fake_keys()
+
+fn with_building(run: fn()) {
+  with_server(() => {
+    register(["b1 gorkha barpak s1"])
+    run()
+  })
+}
+
+fn saved_verdict() -> Text { admin().get("/buildings/b1").text_at("building.verdict") }
+
+test "the verdict follows the votes as they're cast and withdrawn" {
+  with_building(() => {
+    (ann, bo, cy) = (join("ann", :volunteer), join("bo", :volunteer), join("cy", :volunteer))
+    expect vote(ann, "b1", :destroyed).text_at("verdict") == "destroyed"
+    expect vote(bo, "b1", :obscured).text_at("verdict") == "disputed"
+    expect vote(cy, "b1", :obscured).text_at("verdict") == "obscured"
+    expect saved_verdict() == "obscured"
+
+    expect cy.delete("/buildings/b1/vote").text_at("verdict") == "disputed"
+    expect cy.delete("/buildings/b1/vote").text_at("verdict") == "disputed"
+    expect bo.delete("/buildings/b1/vote").text_at("verdict") == "destroyed"
+    expect ann.delete("/buildings/b1/vote").text_at("verdict") == "unseen"
+    expect saved_verdict() == "unseen"
+  })
+}
+
+test "a volunteer's second vote replaces their first, and nobody else's" {
+  with_building(() => {
+    (ann, bo) = (join("ann", :volunteer), join("bo", :volunteer))
+    _ = vote(bo, "b1", :minor)
+    for answer in [Answer.major, :destroyed, :destroyed] {
+      expect vote(ann, "b1", answer).text_at("verdict") == "disputed"
+    }
+
+    shown = ann.get("/buildings/b1")
+    expect shown.json_at("votes")
+      == `{"obscured":0,"undamaged":0,"minor":1,"major":0,"destroyed":1}`
+    expect shown.text_at("my_vote") == "destroyed"
+    expect bo.get("/buildings/b1").text_at("my_vote") == "minor"
+    expect admin().get("/buildings/b1").json_at("my_vote") == "null"
+  })
+}
+
+test "only a volunteer votes, with a known answer on a known building" {
+  with_building(() => {
+    ann = join("ann", :volunteer)
+    expect vote(anonymous(), "b1", :minor).status() == 401
+    for other in [join("val", :validator), join("cora", :coordinator), admin()] {
+      expect vote(other, "b1", :minor).status() == 403
+    }
+
+    expect vote(ann, "b2", :minor).status() == 404 and ann.get("/buildings/b2").status() == 404
+    expect ann.put("/buildings/b1/vote", `{"answer":"disputed"}`).status() == 400
+    expect saved_verdict() == "unseen"
+  })
+}
+
+test "a vote outlasts a change of role and a move, and can still be withdrawn" {
+  with_building(() => {
+    ann = join("ann", :volunteer)
+    _ = vote(ann, "b1", :major)
+    set_role("ann", :validator)
+    register(["b1 gorkha laprak s2"])
+    expect saved_verdict() == "major"
+    expect ann.delete("/buildings/b1/vote").text_at("verdict") == "unseen"
+  })
+}
+
+test "votes that are cast at once all count, and each volunteer's only once" {
+  with_building(() => {
+    (ann, bo) = (join("ann", :volunteer), join("bo", :volunteer))
+    sent = [
+      (ann, Answer.destroyed),
+      (ann, Answer.destroyed),
+      (bo, Answer.minor),
+      (ann, Answer.destroyed),
+    ]
+    statuses = tasks.map_index(4, at => vote(sent[at].0, "b1", sent[at].1).status())
+    expect statuses == [200, 200, 200, 200]
+    expect saved_verdict() == "disputed"
+    expect ann.get("/buildings/b1").int_at("votes.destroyed") == 1
+  })
+}
+
+test "a vote that's sent again after a lost reply counts once" {
+  with_building(() => {
+    ann = join("ann", :volunteer)
+    _ = simulate(only: [:lost_reply], () => vote(ann, "b1", :destroyed))
+    expect vote(ann, "b1", :destroyed).text_at("verdict") == "destroyed"
+    expect ann.get("/buildings/b1").int_at("votes.destroyed") == 1
+  })
+}
