@@ -35,6 +35,16 @@ pub Volunteer is verbs.Caller<Text> {
   }
 }
 
+pub check Validator { pub readonly name: Text }
+
+pub Validator is verbs.Caller<Text> {
+  checks = ["validator"]
+  fn admit(take by: SignedIn<Text>, _given: (), edit _tx: verbs.NoDatabase) -> Validator {
+    if by.role != Int(Role.validator) { fail error.forbidden("only a validator can rule") }
+    Validator { name: by.id }
+  }
+}
+
 data TokenOwner is Row { name: Text, role: Role }
 
 // The admin's token is a setting. Every other is stored, as its hash.
@@ -95,3 +105,14 @@ pub data AnonymousVote is Row { answer: Answer }
 pub fn anonymous_votes(building: Str) -> sql.Rows<AnonymousVote> {
   Votes.whole().any_owner_read("building = {building}")
 }
+
+pub type Rulings {}
+
+Rulings is tables.Shared {
+  name = "ruling"
+  fixed = ["building"]
+}
+
+pub fn rulings() -> sql.Rows<Rulings> { Rulings.rows().read_only() }
+
+pub fn rulings_to_give(_: Validator) -> sql.Writable<Rulings, sql.Everyone> { Rulings.rows() }

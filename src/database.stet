@@ -46,5 +46,16 @@ pub Migrations is db.Schema {
           constraint one_vote_each primary key (building, volunteer))
         """,
     ),
+    db.step(
+      "create_ruling",
+      """
+        create table ruling (
+          building text collate "C" primary key references building,
+          answer text not null check (answer in
+            ('obscured', 'undamaged', 'minor', 'major', 'destroyed')),
+          validator text not null references account,
+          ruled_at timestamptz not null)
+        """,
+    ),
   ]
 }

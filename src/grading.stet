@@ -1,10 +1,11 @@
-// Volunteers' votes, and the verdicts that follow from them.
+// Volunteers' votes, validators' rulings, and the verdicts that follow from them.
 import error
 import json { Json }
+import sql { Row }
 import server/db { Tx }
 import server/http { SignedIn }
 import server/verbs { Verbs }
-import ./access { Volunteer }
+import ./access { Validator, Volunteer }
 import ./buildings { Building }
 import ./code { Code }
 import ./verdict { Answer, Verdict }
@@ -13,6 +14,8 @@ pub fn add_routes(edit router: http.Router<Text>) {
   router.query("GET /buildings/:code", show_building)
   router.change("PUT /buildings/:code/vote", cast_vote)
   router.change("DELETE /buildings/:code/vote", withdraw_vote)
+  router.change("PUT /buildings/:code/ruling", give_ruling)
+  router.change("DELETE /buildings/:code/ruling", lift_ruling)
 }
 
 data Submission is Json { answer: Answer }
@@ -35,13 +38,31 @@ fn withdraw_vote(caller: SignedIn<Text>, edit tx: Tx, code: Code) -> Outcome {
   })
 }
 
+// A building has one ruling, so this replaces any other validator's.
+fn give_ruling(validator: Validator, edit tx: Tx, code: Code, sent: Submission) -> Outcome {
+  reconsider(edit tx, code, same => {
+    same.execute("""
+      insert into {access.rulings_to_give(validator)} (building, answer, validator, ruled_at)
+      values ({code}, {sent.answer}, {validator.name}, now())
+      on conflict (building) do update
+      set answer = excluded.answer, validator = excluded.validator, ruled_at = excluded.ruled_at
+      """)
+  })
+}
+
+fn lift_ruling(validator: Validator, edit tx: Tx, code: Code) -> Outcome {
+  reconsider(edit tx, code, same => {
+    same.execute("delete from {access.rulings_to_give(validator)} where building = {code}")
+  })
+}
+
 // Makes a change to a building's evidence, and saves the verdict that follows. The building is
 // locked first, so that those who grade it take turns, and each sees what the last one saved.
 fn reconsider(edit tx: Tx, code: Code, change: fn(edit Tx) fails error.Error) -> Outcome {
   rows = access.buildings_to_judge()
   before = error.found(tx.find_for_update<Building>(rows, code))
   change(edit tx)
-  after = verdict.reach(votes_on(edit tx, code), none)
+  after = verdict.reach(votes_on(edit tx, code), ruling_on(edit tx, code)?.answer)
   tx.save(rows, before, Building { ..copy before, verdict: after })
   Outcome { verdict: after }
 }
@@ -50,7 +71,13 @@ fn votes_on(edit tx: Tx, code: Code) -> List<Answer> {
   tx.all<Answer>("select answer from {access.anonymous_votes(code)}")
 }
 
-data Evidence { building: Building, votes: Map<Text, Int>, my_vote: Answer? }
+data Ruling is Json, Row { answer: Answer, validator: Text, ruled_at: Moment }
+
+fn ruling_on(edit tx: Tx, code: Code) -> Ruling? {
+  tx.one<Ruling>("select * from {access.rulings()} where building = {code}")
+}
+
+data Evidence { building: Building, votes: Map<Text, Int>, my_vote: Answer?, ruling: Ruling? }
 Evidence is Json { writes_null = true }
 
 fn show_building(caller: SignedIn<Text>, edit tx: Tx, code: Code) -> Evidence {
@@ -61,5 +88,6 @@ fn show_building(caller: SignedIn<Text>, edit tx: Tx, code: Code) -> Evidence {
     building,
     votes: Map.of(Answer.all, answer => (copy answer.name, votes.count(vote => vote == answer))),
     my_vote: tx.one<Answer>("select answer from {mine} where building = {code}"),
+    ruling: ruling_on(edit tx, code),
   }
 }

@@ -1,7 +1,7 @@
 import keys
 import tasks
 import server/scenarios { anonymous }
-import ./scene { admin, join, register, set_role, vote, with_server }
+import ./scene { admin, join, register, rule, set_role, vote, with_server }
 
 with scenarios, Keys, keys.KeyChecks = scene.fake_keys()
 
@@ -94,5 +94,54 @@ test "a vote that's sent again after a lost reply counts once" {
     _ = simulate(only: [:lost_reply], () => vote(ann, "b1", :destroyed))
     expect vote(ann, "b1", :destroyed).text_at("verdict") == "destroyed"
     expect ann.get("/buildings/b1").int_at("votes.destroyed") == 1
+  })
+}
+
+test "a ruling overrides earlier and later votes, until it's lifted" {
+  with_building(() => {
+    (ann, bo, val) = (join("ann", :volunteer), join("bo", :volunteer), join("val", :validator))
+    _ = vote(ann, "b1", :undamaged)
+    expect rule(val, "b1", :destroyed).text_at("verdict") == "destroyed"
+    expect vote(bo, "b1", :minor).text_at("verdict") == "destroyed"
+    expect saved_verdict() == "destroyed"
+
+    expect val.delete("/buildings/b1/ruling").text_at("verdict") == "disputed"
+    expect ann.get("/buildings/b1").json_at("ruling") == "null"
+  })
+}
+
+test "the latest ruling stands, and says who gave it" {
+  with_building(() => {
+    (val, wen) = (join("val", :validator), join("wen", :validator))
+    _ = rule(val, "b1", :undamaged)
+    expect rule(wen, "b1", :obscured).text_at("verdict") == "obscured"
+    expect val.get("/buildings/b1").text_at("ruling.validator") == "wen"
+  })
+}
+
+test "only a validator gives or lifts a ruling" {
+  with_building(() => {
+    val = join("val", :validator)
+    expect rule(val, "b2", :major).status() == 404
+    _ = rule(val, "b1", :major)
+    set_role("val", :volunteer)
+    for other in [val, join("cora", :coordinator), admin()] {
+      expect rule(other, "b1", :minor).status() == 403
+      expect other.delete("/buildings/b1/ruling").status() == 403
+    }
+
+    expect saved_verdict() == "major"
+  })
+}
+
+test "a ruling wins over votes that are cast at the same time" {
+  with_building(() => {
+    (ann, val) = (join("ann", :volunteer), join("val", :validator))
+    statuses = tasks.map_index(3, at => {
+      if at == 1 { rule(val, "b1", :destroyed).status() } else { vote(ann, "b1", :minor).status() }
+    })
+
+    expect statuses == [200, 200, 200]
+    expect saved_verdict() == "destroyed"
   })
 }

@@ -65,3 +65,7 @@ fn submission(answer: Answer) -> Text { json.object().put("answer", answer).fini
 pub fn vote(client: TestClient, building: Str, answer: Answer) -> Reply {
   client.put("/buildings/{building}/vote", submission(answer))
 }
+
+pub fn rule(client: TestClient, building: Str, answer: Answer) -> Reply {
+  client.put("/buildings/{building}/ruling", submission(answer))
+}
