@@ -1,5 +1,6 @@
 // The tables, and the rules that the database keeps whichever route writes to them.
 import server/db
+import server/db_rules
 
 pub type Migrations {}
 
@@ -55,6 +56,20 @@ pub Migrations is db.Schema {
             ('obscured', 'undamaged', 'minor', 'major', 'destroyed')),
           validator text not null references account,
           ruled_at timestamptz not null)
+        """,
+    ),
+    // A saved verdict is what every tally counts. This states verdict.reach a second time, so that
+    // no route and no other program can leave one stale.
+    db_rules.always(
+      "verdict_follows_evidence",
+      "building",
+      """
+        verdict = coalesce(
+          (select answer from ruling where ruling.building = building.code),
+          (select answer from vote where vote.building = building.code group by answer
+            having 2 * count(*) > (select count(*) from vote cast_vote where cast_vote.building = building.code)),
+          case when exists (select 1 from vote where vote.building = building.code)
+            then 'disputed' else 'unseen' end)
         """,
     ),
   ]
