@@ -25,6 +25,10 @@ const admin_id: Str = "(admin)"
 
 pub type Admin = Staff<Text>
 
+// Whoever may read the totals, which is anyone but a volunteer.
+pub type Analyst = verbs.HasRole<Text, 1>
+expect Int(Role.validator) == 1
+
 pub check Volunteer { pub readonly caller: SignedIn<Text> }
 
 pub Volunteer is verbs.Caller<Text> {

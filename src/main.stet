@@ -11,6 +11,7 @@ import server/http
 import ./access
 import ./accounts
 import ./database
+import ./places
 import ./grading
 import ./buildings
 
@@ -20,6 +21,7 @@ fn add_routes(edit router: http.Router<Text>) {
   accounts.add_routes(edit router)
   buildings.add_routes(edit router)
   grading.add_routes(edit router)
+  places.add_routes(edit router)
   router.health("/healthz", () => true)
 }
 

@@ -69,3 +69,8 @@ pub fn vote(client: TestClient, building: Str, answer: Answer) -> Reply {
 pub fn rule(client: TestClient, building: Str, answer: Answer) -> Reply {
   client.put("/buildings/{building}/ruling", submission(answer))
 }
+
+// Returns the range in a report, or in the one at `path`, as "2..5".
+pub fn range(reply: Reply, path: Str = "") -> Text {
+  "{reply.int_at("{path}destroyed.low")}..{reply.int_at("{path}destroyed.high")}"
+}
