@@ -11,6 +11,7 @@ import server/http
 import ./access
 import ./accounts
 import ./database
+import ./districts
 import ./places
 import ./grading
 import ./buildings
@@ -22,6 +23,7 @@ fn add_routes(edit router: http.Router<Text>) {
   buildings.add_routes(edit router)
   grading.add_routes(edit router)
   places.add_routes(edit router)
+  districts.add_routes(edit router)
   router.health("/healthz", () => true)
 }
 

@@ -1,0 +1,51 @@
+import keys
+import server/scenarios { anonymous }
+import ./scene { admin, column, join, range, register, rule, with_server }
+
+with scenarios, Keys, keys.KeyChecks = scene.fake_keys()
+
+// Returns the districts that this one is worse than, is better than, and overlaps.
+fn compared(district: Str) -> Text {
+  reply = admin().get("/districts/{district}")
+  ["worse_than", "better_than", "overlaps"].map(list => reply.json_at(list)).join(" ")
+}
+
+test "a district is declared worse only once the ranges part" {
+  with_server(() => {
+    register(["e1 east v s", "e2 east v s", "w1 west v s", "w2 west v s"])
+    val = join("val", :validator)
+    _ = rule(val, "e1", :destroyed)
+    _ = rule(val, "w1", :major)
+    expect range(val.get("/districts/east"), "district.") == "1..2"
+    expect range(val.get("/districts/west"), "district.") == "0..1"
+    expect compared("east") == `[] [] ["west"]`
+    expect column(val.get("/districts"), "rank.first") == "1 1"
+
+    _ = rule(val, "w2", :minor)
+    expect compared("east") == `["west"] [] []` and compared("west") == `[] ["east"] []`
+    expect column(val.get("/districts"), "rank.first") == "1 2"
+    expect column(val.get("/districts"), "rank.last") == "1 2"
+  })
+}
+
+test "an unseen district is listed above one that's known to be damaged, if it could be worse" {
+  with_server(() => {
+    register(["s1 seen v s", "u1 unseen v s", "u2 unseen v s"])
+    _ = rule(join("val", :validator), "s1", :destroyed)
+    listed = admin().get("/districts")
+    expect column(listed, "code") == "unseen seen" and range(listed, "items.0.") == "0..2"
+    expect compared("seen") == `[] [] ["unseen"]`
+  })
+}
+
+test "the ranking is for validators and coordinators, and has only registered districts" {
+  with_server(() => {
+    expect admin().get("/districts").json_at("items") == "[]"
+    expect admin().get("/districts/d").status() == 404
+    register(["b1 d v s"])
+    clients = [anonymous(), join("ann", :volunteer), join("cora", :coordinator)]
+    for path in ["/districts", "/districts/d"] {
+      expect clients.map(client => client.get(path).status()) == [401, 403, 200]
+    }
+  })
+}
