@@ -1,0 +1,75 @@
+// How much a square's uncertain buildings matter to the ranking. Two districts whose ranges overlap
+// need some number of buildings to be settled before either can be declared worse. A square scores
+// the share of that number which it holds, for each such pair.
+import ./tally { Range }
+
+// 1 is the whole of one pair's comparison.
+pub type Impact = Decimal(6)
+
+const whole = 1_000_000
+
+// The fewest buildings that would have to be settled to part two ranges, or 0 if they're apart.
+fn needed_to_part(a: Range, b: Range) -> Int {
+  claim result >= 0 and (result > 0) == overlap(a, b)
+
+  // That many are enough if one district's all turn out destroyed, and none of the other's do.
+  claim every in_a: Size, in_b: Size {
+    (in_a + in_b >= result) == (a.low + in_a > b.high - in_b or b.low + in_b > a.high - in_a)
+  }
+
+  max(min(a.high - b.low, b.high - a.low) + 1, 0)
+}
+
+spec fn overlap(a: Range, b: Range) -> Bool { a.low <= b.high and b.low <= a.high }
+
+// The millionths of a pair's comparison that settling this many of their buildings could do. It's
+// rounded up, so that a square which matters at all comes before those that don't.
+fn share(a: Range, b: Range, uncertain: Size) -> Int {
+  claim 0 <= result <= whole
+  claim (result > 0) == (uncertain > 0 and overlap(a, b))
+  claim if overlap(a, b) and uncertain >= needed_to_part(a, b) { result == whole }
+
+  needed = needed_to_part(a, b)
+  if needed == 0 { return 0 }
+  (min(uncertain, needed) * whole).ceil_div(needed)
+}
+
+// Both lists have an item for each district: its range, and how many of its uncertain buildings are
+// in this square.
+pub fn of_square(uncertain: [Size], ranges: [Range]) -> Impact {
+  require uncertain.size == ranges.size
+
+  // The harm: validators are sent to a square that can't affect the ranking, or past one that can.
+  claim result.units >= 0
+  claim (result.units > 0) == any district in 0..ranges.size {
+    uncertain[district] > 0 and is_contested(district, ranges, ranges.size)
+  }
+
+  var total = 0
+  for district, here in uncertain {
+    invariant total >= 0
+    invariant (total > 0) == any done in 0..district {
+      uncertain[done] > 0 and is_contested(done, ranges, ranges.size)
+    }
+
+    spec before = total
+    if here == 0 { continue }
+    for other, range in ranges {
+      invariant total >= before
+      invariant (total > 0) == (before > 0 or is_contested(district, ranges, other))
+
+      // A pair that has buildings here on both sides is scored once, from its earlier district.
+      if other == district or (other < district and uncertain[other] > 0) { continue }
+      total += share(ranges[district], range, here + uncertain[other])
+    }
+  }
+
+  Impact.units(total)
+}
+
+// Whether the district's range overlaps that of another, among the first `end`.
+spec fn is_contested(district: Int, ranges: [Range], end: Int) -> Bool {
+  any other in 0..end {
+    other != district and overlap(ranges[district], ranges[other])
+  }
+}
