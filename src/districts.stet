@@ -1,6 +1,7 @@
 // Totals the verdicts by district, and ranks the districts for relief coordinators.
 import error
 import json { Json }
+import sql
 import server/db
 import server/http
 import server/verbs { Verbs }
@@ -15,11 +16,13 @@ pub fn add_routes(edit router: http.Router<Text>) {
   router.read("GET /districts/:district", show_district)
 }
 
+pub fn totals() -> sql.Rows<Place> {
+  "select district as code, {tally_columns} from {access.buildings()} group by district"
+}
+
 // Those that could be worst come first, so that an unseen district isn't left at the bottom.
 fn load() -> List<Place> {
-  var districts = db.all<Place>(
-    "select district as code, {tally_columns} from {access.buildings()} group by district"
-  )
+  var districts = db.all<Place>("select * from {totals()}")
   districts.sort_by(place => (-place.tally.range().high, -place.tally.range().low, place.code[..]))
   districts
 }

@@ -11,6 +11,7 @@ import server/http
 import ./access
 import ./accounts
 import ./database
+import ./queue
 import ./districts
 import ./places
 import ./grading
@@ -24,6 +25,7 @@ fn add_routes(edit router: http.Router<Text>) {
   grading.add_routes(edit router)
   places.add_routes(edit router)
   districts.add_routes(edit router)
+  queue.add_routes(edit router)
   router.health("/healthz", () => true)
 }
 

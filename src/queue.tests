@@ -1,0 +1,48 @@
+import keys
+import server/scenarios { anonymous }
+import ./scene { admin, column, join, register, rule, with_server }
+
+with scenarios, Keys, keys.KeyChecks = scene.fake_keys()
+
+test "a small square that could change the ranking comes before a large one that can't" {
+  with_server(() => {
+    val = join("val", :validator)
+    for number in 0..3 {
+      register(["h{number} hill v fallen", "u{number} hill v large"])
+      _ = rule(val, "h{number}", :destroyed)
+    }
+
+    // hill is 3..6, and is worse than east and west, which are each 0..1.
+    register(["e1 east v small", "w1 west v tiny"])
+    queue = val.get("/queue")
+    expect column(queue, "square") == "small tiny large"
+    expect column(queue, "uncertain") == "1 1 3"
+    expect queue.json_at("items.0.impact") == "0.500000"
+    expect queue.json_at("items.2.impact") == "0.000000"
+    expect column(val.get("/queue?limit=1"), "square") == "small"
+
+    // Now tiny is all that it takes to part them.
+    _ = rule(val, "e1", :destroyed)
+    expect column(val.get("/queue"), "square") == "tiny large"
+    expect val.get("/queue").json_at("items.0.impact") == "1.000000"
+  })
+}
+
+test "a square on a border is listed once" {
+  with_server(() => {
+    register(["e1 east v border", "e2 east v inland", "w1 west v border", "w2 west v far"])
+    queue = admin().get("/queue")
+    expect column(queue, "square") == "border far inland"
+    expect queue.json_at("items.0.districts") == `["east","west"]`
+    expect queue.json_at("items.0.impact") == "0.666667"
+  })
+}
+
+test "the queue is for validators and coordinators" {
+  with_server(() => {
+    clients = [anonymous(), join("ann", :volunteer), join("cora", :coordinator)]
+    expect clients.map(client => client.get("/queue").status()) == [401, 403, 200]
+    expect admin().get("/queue").json_at("items") == "[]"
+    expect admin().get("/queue?limit=0").status() == 400
+  })
+}
