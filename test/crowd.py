@@ -1,0 +1,116 @@
+#!/usr/bin/env python3
+"""Runs two copies of the built server on one database, with the largest batches and a crowd.
+
+BUILDINGS, DISTRICTS and PER_SQUARE make it larger, for timing it by hand.
+"""
+import http.client
+import json
+import os
+import subprocess
+import time
+from concurrent.futures import ThreadPoolExecutor
+
+ADMIN = "the-admin-token-for-this-script"
+PORTS = [int(os.environ["PORT"]), int(os.environ["PORT"]) + 1]
+BUILDINGS = int(os.environ.get("BUILDINGS", 20_000))
+DISTRICTS = int(os.environ.get("DISTRICTS", 80))
+PER_SQUARE = int(os.environ.get("PER_SQUARE", 20))
+BATCH = 5000
+
+
+def call(method, path, body=None, token=ADMIN, copy=0, status=200):
+    connection = http.client.HTTPConnection("127.0.0.1", PORTS[copy], timeout=60)
+    headers = {"authorization": f"Bearer {token}", "content-type": "application/json"}
+    connection.request(method, path, None if body is None else json.dumps(body), headers)
+    reply = connection.getresponse()
+    text = reply.read()
+    connection.close()
+    assert reply.status == status, (method, path, reply.status, text[:300])
+    return json.loads(text) if reply.getheader("content-type", "").startswith("application/json") else text
+
+
+def timed(label, work):
+    began = time.monotonic()
+    result = work()
+    print(f"{label}: {time.monotonic() - began:.2f} s", flush=True)
+    return result
+
+
+def wait_until_up(copy):
+    for _ in range(600):
+        try:
+            return call("GET", "/healthz", copy=copy)
+        except OSError:
+            time.sleep(0.1)
+    raise SystemExit("the server didn't start")
+
+
+def code(number):
+    return f"{number:064}"  # the longest that's allowed
+
+
+def batch(numbers):
+    return {"buildings": [
+        {"code": code(n), "district": code(n * DISTRICTS // BUILDINGS), "village": code(n // 100),
+         "square": code(n // PER_SQUARE), "latitude": -28.123456789012, "longitude": -174.123456789012}
+        for n in numbers]}
+
+
+def join(name, role):
+    call("PUT", f"/accounts/{name}", {"role": role})
+    return call("POST", f"/accounts/{name}/token", status=201)["token"]
+
+
+def register():
+    call("POST", "/buildings", batch(range(BATCH + 1)), status=400)
+    for first in range(0, BUILDINGS, BATCH):
+        call("POST", "/buildings", batch(range(first, min(first + BATCH, BUILDINGS))))
+
+
+def crowd():
+    """Everyone votes twice on the same buildings. One vote decides each, so none may be lost."""
+    tokens = [join(f"volunteer{n}", "volunteer") for n in range(21)]
+
+    def work(n):
+        for building in range(10):
+            final = "destroyed" if (n + building) % 21 < 11 else "minor"
+            for copy, answer in enumerate(["obscured", final]):
+                call("PUT", f"/buildings/{code(building)}/vote", {"answer": answer}, tokens[n], copy)
+
+    with ThreadPoolExecutor(len(tokens)) as pool:
+        list(pool.map(work, range(len(tokens))))
+    for building in range(10):
+        shown = call("GET", f"/buildings/{code(building)}")
+        assert shown["building"]["verdict"] == "destroyed", shown
+        assert shown["votes"] == dict(obscured=0, undamaged=0, minor=10, major=0, destroyed=11), shown
+
+
+def reports():
+    def get(path):
+        return timed(path.replace("0" * 63, ""), lambda: call("GET", path))
+
+    districts = get("/districts")["items"]
+    assert len(districts) == DISTRICTS
+    assert sum(district["destroyed"]["low"] for district in districts) == 10
+    assert sum(district["destroyed"]["high"] for district in districts) == BUILDINGS
+    assert len(get(f"/districts/{code(0)}")["overlaps"]) == DISTRICTS - 1
+    assert get(f"/districts/{code(0)}/villages")["items"][0]["destroyed"]["low"] == 10
+    assert len(get("/squares")["items"]) == 500
+    assert len(get("/buildings?verdict=destroyed")["items"]) == 10
+    impacts = [entry["impact"] for entry in get("/queue?limit=500")["items"]]
+    assert len(impacts) == 500 and impacts == sorted(impacts, reverse=True) and impacts[-1] > 0
+
+
+servers = [
+    subprocess.Popen([os.environ["PROGRAM"]], env={**os.environ, "PORT": str(port), "ADMIN_TOKEN": ADMIN})
+    for port in PORTS]
+try:
+    for copy in range(len(PORTS)):
+        wait_until_up(copy)
+    timed(f"registering {BUILDINGS} buildings", register)
+    timed("the crowd", crowd)
+    reports()
+finally:
+    for server in servers:
+        server.terminate()
+        server.wait()
