@@ -24,3 +24,16 @@ SPEC.md is silent on these. Each has the answer that the program gives today.
 5. Unseen, obscured and disputed buildings widen a range by exactly their number.
 6. One district is declared worse than another only when their ranges don't overlap.
 7. Validators aren't sent to a square that can't affect the ranking while there's one that can.
+
+## Other rules
+- A place exists only while it has a building. Any other gets 404, and never a range of 0 to 0.
+- Ranges that share even one count overlap, so two districts with the same exact count are tied.
+- A building that's split between "minor" and "major" is disputed, and widens the range like any other.
+- A village's code only has to be unique in its district. A square may cross any border.
+- A batch of buildings is refused whole if one is invalid or two have the same code.
+- A building that's moved keeps its votes and ruling. Buildings and accounts are never deleted.
+- Votes cast under a ruling are kept, and count again if it's lifted. Any validator may lift it.
+- A new role or token applies from the account's next request. Its votes and rulings stay.
+- Nobody is shown who cast a vote. Everyone who's signed in can see who gave a ruling.
+- The queue has every square with an uncertain building, up to its limit, even one whose impact is 0.
+  Ties go to the square with more uncertain buildings, and then by code.
