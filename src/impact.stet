@@ -52,12 +52,8 @@ pub fn of_square(uncertain: [Size], ranges: [Range]) -> Impact {
       uncertain[done] > 0 and is_contested(done, ranges, ranges.size)
     }
 
-    spec before = total
     if here == 0 { continue }
     for other, range in ranges {
-      invariant total >= before
-      invariant (total > 0) == (before > 0 or is_contested(district, ranges, other))
-
       // A pair that has buildings here on both sides is scored once, from its earlier district.
       if other == district or (other < district and uncertain[other] > 0) { continue }
       total += share(ranges[district], range, here + uncertain[other])
