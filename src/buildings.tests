@@ -24,10 +24,13 @@ test "new buildings are unseen, and can be listed by place" {
 test "a building that's registered again is moved, and not counted twice" {
   with_server(() => {
     register(["b1 gorkha barpak s1"])
-    register(["b1 dhading tipling s2"])
+    moved = batch(["b1 dhading tipling s2"]).replace("28.2", "-12.5").replace("84.75", "130.25")
+    expect admin().post("/buildings", moved).int_at("registered") == 1
     listed = admin().get("/buildings")
     expect ["district", "village", "square"].map(field => column(listed, field))
       == ["dhading", "tipling", "s2"]
+    expect listed.json_at("items.0.latitude") == "-12.5"
+    expect listed.json_at("items.0.longitude") == "130.25"
   })
 }
 

@@ -1,6 +1,6 @@
 import keys
 import tasks
-import server/scenarios { anonymous }
+import server/scenarios { anonymous, wait }
 import ./scene { admin, join, register, rule, set_role, vote, with_server }
 
 with scenarios, Keys, keys.KeyChecks = scene.fake_keys()
@@ -116,6 +116,21 @@ test "the latest ruling stands, and says who gave it" {
     _ = rule(val, "b1", :undamaged)
     expect rule(wen, "b1", :obscured).text_at("verdict") == "obscured"
     expect val.get("/buildings/b1").text_at("ruling.validator") == "wen"
+  })
+}
+
+test "a ruling that replaces another has its own time, even if it says the same" {
+  with_building(() => {
+    val = join("val", :validator)
+    for answer in [Answer.minor, :major, :major] {
+      wait(1h)
+      sent_at = Clock.now()
+      _ = rule(val, "b1", answer)
+      replied_at = Clock.now()
+      wait(1h)
+      ruled_at = json.decode<Moment>(val.get("/buildings/b1").json_at("ruling.ruled_at"))
+      expect sent_at <= ruled_at <= replied_at
+    }
   })
 }
 
