@@ -38,6 +38,28 @@ test "an unseen district is listed above one that's known to be damaged, if it c
   })
 }
 
+test "each district is ranked against all the others, and listed by high, then low, then code" {
+  with_server(() => {
+    val = join("val", :validator)
+    ranges = [("a", 0, 0), ("b", 0, 4), ("c", 1, 1), ("d", 3, 4), ("e", 5, 5), ("f", 1, 1)]
+    for (district, low, high) in ranges {
+      register(["{district} {district} v s"])
+      _ = rule(val, district, :minor)
+      for number in 0..high {
+        register(["{district}{number} {district} v s"])
+        if number < low { _ = rule(val, "{district}{number}", :destroyed) }
+      }
+    }
+
+    listed = val.get("/districts")
+    expect column(listed, "code") == "e d b c f a"
+    expect column(listed, "rank.first") == "1 2 2 3 3 5"
+    expect column(listed, "rank.last") == "1 3 6 5 5 6"
+    expect compared("c") == `["a"] ["e","d"] ["b","f"]`
+    expect compared("b") == `[] ["e"] ["d","c","f","a"]`
+  })
+}
+
 test "the ranking is for validators and coordinators, and has only registered districts" {
   with_server(() => {
     expect admin().get("/districts").json_at("items") == "[]"

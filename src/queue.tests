@@ -38,6 +38,33 @@ test "a square on a border is listed once" {
   })
 }
 
+test "a square names only the districts where it still has an uncertain building" {
+  with_server(() => {
+    register(["e1 east v border", "h1 hill v border", "w1 west v border"])
+    val = join("val", :validator)
+    _ = rule(val, "e1", :minor)
+    _ = rule(val, "h1", :obscured)
+    expect val.get("/queue").json_at("items.0.districts") == `["hill","west"]`
+
+    _ = rule(val, "w1", :destroyed)
+    expect val.get("/queue").json_at("items.0.districts") == `["hill"]`
+  })
+}
+
+test "the queue has 50 squares unless it's asked for up to 500, and keeps the most pressing" {
+  with_server(() => {
+    // Each square has one building, except the one that's last by code.
+    lines = List.filled_by(501, at => "e{at} east v s{at.zero_pad(3)}") + ["w west v s500"]
+    register(lines.map(line => line[..]))
+    squares = ["s500"] + List.filled_by(500, at => "s{at.zero_pad(3)}")
+    for (query, size) in [("", 50), ("?limit=51", 51), ("?limit=500", 500)] {
+      expect column(admin().get("/queue{query}"), "square") == squares[..size].join(" ")
+    }
+
+    expect admin().get("/queue?limit=501").status() == 400
+  })
+}
+
 test "the queue is for validators and coordinators" {
   with_server(() => {
     clients = [anonymous(), join("ann", :volunteer), join("cora", :coordinator)]
