@@ -1,36 +1,36 @@
 // Compares the whole server with a slow model, which is written from SPEC.md and NOTES.md, and
-// calls none of the server's code.
-import json
+// calls none of the server's code. Whole replies are compared, so one with an extra field fails.
+import json { Json }
 import keys
+import random
 import tasks
-import server/scenarios { kill, start }
-import ./scene { admin, join, range, register, rule, vote, with_server }
+import server/scenarios { TestClient, kill, start }
+import ./scene { admin, join, register, rule, vote, with_server }
 import ./verdict { Answer }
 
 with scenarios, Keys, keys.KeyChecks = scene.fake_keys()
 
+// The cases of each are in the order of their names, as a reply's list is.
 type Voter = ann | bo | cy
-type House = h1 | h2 | h3 | h4 | h5 | h6
-type District = east | hill | west
-type Square = s1 | s2 | s3
+type House = h0 | h1 | h2 | h3 | h4 | h5 | h6 | h7 | h8 | h9
+type District = east | hill | north | south | west
+type Village = bazar | ridge
+type Square = s1 | s2 | s3 | s4
+
+data Spot { district: District, village: Village, square: Square }
 
 type Step =
   | cast(Voter, House, Answer)
   | withdraw(Voter, House)
   | give(House, Answer)
   | lift(House)
-  | move(House, District, Square)
+  | move(House, Spot)
   | crash
 
 type Steps = List<Step> where it.size <= 24
 type Score = Decimal(6)
 
-data Plot {
-  district: District,
-  square: Square,
-  votes: [Answer?; 3] = [none, none, none],
-  ruling: Answer? = none,
-}
+data Plot { spot: Spot, votes: [Answer?; 3] = [none, none, none], ruling: Answer? = none }
 
 fn Plot.verdict(self) -> Text {
   if @ruling is some(answer) { return answer.name }
@@ -42,21 +42,21 @@ fn Plot.verdict(self) -> Text {
 
 fn Plot.is_open(self) -> Bool { @verdict() is "unseen" | "obscured" | "disputed" }
 
-fn bounds(plots: [Plot]) -> (Int, Int) {
-  (
-    plots.count(plot => plot.verdict() == "destroyed"),
-    plots.count(plot => plot.verdict() is not "undamaged" | "minor" | "major"),
-  )
+data Bounds is Json { low: Int, high: Int }
+
+fn bounds(plots: [Plot]) -> Bounds {
+  Bounds {
+    low: plots.count(plot => plot.verdict() == "destroyed"),
+    high: plots.count(plot => plot.verdict() is not "undamaged" | "minor" | "major"),
+  }
 }
 
-fn range_of(plots: [Plot]) -> Text { "{bounds(plots).0}..{bounds(plots).1}" }
-
-fn bounds_of(plots: [Plot], district: District) -> (Int, Int) {
-  bounds(plots.filter(plot => plot.district == district))
+fn inside(plots: [Plot], district: District) -> List<Plot> {
+  plots.filter(plot => plot.spot.district == district)
 }
 
 fn districts_of(plots: [Plot]) -> List<District> {
-  District.all.filter(district => plots.any(plot => plot.district == district))
+  District.all.filter(district => not inside(plots, district).is_empty())
 }
 
 // In millionths. It finds what a pair needs by counting the values that their ranges would have to
@@ -65,11 +65,12 @@ fn impact_of(plots: [Plot], square: Square) -> Int {
   var total = 0
   for at, a in districts_of(plots) {
     for b in districts_of(plots)[..at] {
-      ((a_low, a_high), (b_low, b_high)) = (bounds_of(plots, a), bounds_of(plots, b))
+      (in_a, in_b) = (bounds(inside(plots, a)), bounds(inside(plots, b)))
       var needed = 0
-      while a_low + needed <= b_high and b_low + needed <= a_high { needed += 1 }
-      held =
-        plots.count(plot => plot.is_open() and plot.square == square and [a, b].has(plot.district))
+      while in_a.low + needed <= in_b.high and in_b.low + needed <= in_a.high { needed += 1 }
+      held = (inside(plots, a) + inside(plots, b)).count(
+        plot => plot.is_open() and plot.spot.square == square
+      )
       if needed > 0 { total += (min(held, needed) * 1_000_000).ceil_div(needed) }
     }
   }
@@ -77,57 +78,161 @@ fn impact_of(plots: [Plot], square: Square) -> Int {
   total
 }
 
-fn expect_same_districts(plots: [Plot]) {
-  all = districts_of(plots)
-  for own in all {
-    shown = admin().get("/districts/{own.name}")
-    expected = range_of(plots.filter(plot => plot.district == own))
-    expect range(shown, "district.") == expected
-    expect range(admin().get("/districts/{own.name}/villages/v")) == expected
+// ## The replies that the model expects
 
-    below = all.filter(other => bounds_of(plots, other).1 < bounds_of(plots, own).0)
-    above = all.filter(other => bounds_of(plots, other).0 > bounds_of(plots, own).1)
-    expect json.decode<List<Text>>(shown.json_at("worse_than")).sorted()
-      == below.map(d => Text(d.name))
-    expect json.decode<List<Text>>(shown.json_at("better_than")).sorted()
-      == above.map(d => Text(d.name))
-    expect shown.int_at("district.rank.first") == above.size + 1
-    expect shown.int_at("district.rank.last") == all.size - below.size
+data Positions is Json { first: Int, last: Int }
+
+data Total is Json {
+  code: Text,
+  buildings: Int,
+  destroyed: Bounds,
+  verdicts: Map<Text, Int>,
+  rank: Positions? = none,
+}
+
+fn total(code: Str, plots: [Plot]) -> Total {
+  names = ["unseen", "obscured", "disputed", "undamaged", "minor", "major", "destroyed"]
+  Total {
+    code,
+    buildings: plots.size,
+    destroyed: bounds(plots),
+    verdicts: Map.of(names, name => (Text(name), plots.count(plot => plot.verdict() == name))),
   }
 }
 
-fn expect_same_squares(plots: [Plot]) {
-  var expected = List<(Int, Int, Text)>()
-  for square in Square.all {
-    inside = plots.filter(plot => plot.square == square)
-    if inside.is_empty() { continue }
-    expect range(admin().get("/squares/{square.name}")) == range_of(inside)
-    open = inside.count(plot => plot.is_open())
-    if open > 0 {
-      expected.push((-impact_of(plots, square), -open, square.name))
+// A place with no buildings isn't listed, and isn't found.
+fn expect_totals(path: Str, totals: [Total]) {
+  for expected in totals {
+    shown = admin().get("{path}/{expected.code}")
+    if expected.buildings == 0 {
+      expect shown.status() == 404
+    } else {
+      expect shown.body == json.encode(expected)
     }
   }
 
-  queue = admin().get("/queue")
-  expect expected.sorted() == List.filled_by(queue.int_at("items.size"), at => {
-    score = json.decode<Score>(queue.json_at("items.{at}.impact"))
-    (-score.units, -queue.int_at("items.{at}.uncertain"), queue.text_at("items.{at}.square"))
+  listed = totals.filter(expected => expected.buildings > 0)
+  if listed.is_empty() {
+    expect admin().get(path).status() == 404
+  } else {
+    expect admin().get(path).json_at("items") == json.encode(listed)
+  }
+}
+
+fn expect_same_places(plots: [Plot]) {
+  expect_totals("/squares", Square.all.map(square => {
+    total(square.name, plots.filter(plot => plot.spot.square == square))
+  }))
+
+  for district in District.all {
+    expect_totals("/districts/{district.name}/villages", Village.all.map(village => {
+      total(village.name, inside(plots, district).filter(plot => plot.spot.village == village))
+    }))
+  }
+}
+
+data Compared is Json {
+  district: Total,
+  worse_than: List<Text>,
+  better_than: List<Text>,
+  overlaps: List<Text>,
+}
+
+fn expect_same_districts(plots: [Plot]) {
+  all = districts_of(plots)
+    .map(district => total(district.name, inside(plots, district)))
+    .sorted_by(other => (-other.destroyed.high, -other.destroyed.low))
+
+  var listed = List<Total>()
+  for own in all {
+    below = all.filter(other => other.destroyed.high < own.destroyed.low).map(other => other.code)
+    above = all.filter(other => other.destroyed.low > own.destroyed.high).map(other => other.code)
+    rest = all.map(other => other.code).filter(code => not (below + above + [own.code]).has(code))
+    ranked = Total { ..own, rank: Positions { first: above.size + 1, last: all.size - below.size } }
+    expect admin().get("/districts/{own.code}").body == json.encode(Compared {
+      district: ranked,
+      worse_than: below,
+      better_than: above,
+      overlaps: rest,
+    })
+
+    listed.push(ranked)
+  }
+
+  expect admin().get("/districts").json_at("items") == json.encode(listed)
+  for district in District.all.filter(district => not districts_of(plots).has(district)) {
+    expect admin().get("/districts/{district.name}").status() == 404
+  }
+}
+
+data Pressing is Json { square: Text, impact: Score, uncertain: Int, districts: List<Text> }
+
+fn queue_of(plots: [Plot]) -> Text {
+  squares = Square.all.map(square => {
+    open = plots.filter(plot => plot.spot.square == square and plot.is_open())
+    Pressing {
+      square: square.name,
+      impact: Score.units(impact_of(plots, square)),
+      uncertain: open.size,
+      districts: districts_of(open).map(district => Text(district.name)),
+    }
   })
+
+  waiting = squares.filter(square => square.uncertain > 0)
+  json.encode(waiting.sorted_by(square => (-square.impact, -square.uncertain)))
 }
 
-fn place(house: House, plot: Plot) {
-  register(["{house.name} {plot.district.name} v {plot.square.name}"])
+fn expect_same_reports(plots: [Plot]) {
+  expect_same_places(plots)
+  expect_same_districts(plots)
+  expect admin().get("/queue").json_at("items") == queue_of(plots)
 }
 
-test "the server agrees with a plain model" (steps: Steps) {
+fn expect_same_evidence(voters: [TestClient], house: House, plot: Plot) {
+  for at, voter in voters {
+    shown = voter.get("/buildings/{house.name}")
+    expect shown.json_at("my_vote") == json.encode(plot.votes[at])
+    for answer in Answer.all {
+      expect shown.int_at("votes.{answer.name}") == plot.votes.count(cast => cast == answer)
+    }
+
+    if plot.ruling is some(answer) {
+      expect shown.text_at("ruling.answer") == answer.name
+    } else {
+      expect shown.json_at("ruling") == "null"
+    }
+  }
+}
+
+// ## The tests
+
+fn line(house: House, spot: Spot) -> Text {
+  "{house.name} {spot.district.name} {spot.village.name} {spot.square.name}"
+}
+
+// Most houses begin with a vote, or few ranges would ever part. The reports are read before the
+// steps too, so that one which is kept from then would show.
+test "the server agrees with a plain model" (seed: u32, steps: Steps) {
   set_time_limit(5m)
   with_server(() => {
     voters = Voter.all.map(voter => join(voter.name, :volunteer))
     val = join("val", :validator)
-    var plots =
-      List.filled_by(6, at => Plot { district: District.all[at / 2], square: Square.all[at % 3] })
-    for house in House.all { place(house, plots[Int(house)]) }
+    var rng = random.new(seed), plots = List<Plot>()
+    for house in House.all {
+      spot = Spot {
+        district: District.all[rng.below(District.all.size)],
+        village: Village.all[rng.below(Village.all.size)],
+        square: Square.all[rng.below(Square.all.size)],
+      }
 
+      register([line(house, spot)])
+      answers: [Answer?; 6] = [none, :obscured, :undamaged, :major, :destroyed, :destroyed]
+      first = answers[rng.below(answers.size)]
+      if first is some(answer) { expect vote(voters[0], house.name, answer).status() == 200 }
+      plots.push(Plot { spot, votes: [first, none, none] })
+    }
+
+    expect_same_reports(plots)
     for step in steps {
       match step {
         :cast(voter, house, answer) => {
@@ -146,10 +251,9 @@ test "the server agrees with a plain model" (steps: Steps) {
           plots[Int(house)].ruling = none
           expect val.delete("/buildings/{house.name}/ruling").status() == 200
         }
-        :move(house, district, square) => {
-          plots[Int(house)].district = district
-          plots[Int(house)].square = square
-          place(house, plots[Int(house)])
+        :move(house, spot) => {
+          plots[Int(house)].spot = spot
+          register([line(house, spot)])
         }
         :crash => {
           kill()
@@ -161,8 +265,8 @@ test "the server agrees with a plain model" (steps: Steps) {
         == plots.map(plot => plot.verdict()).join(" ")
     }
 
-    expect_same_districts(plots)
-    expect_same_squares(plots)
+    expect_same_reports(plots)
+    for house in House.all { expect_same_evidence(voters, house, plots[Int(house)]) }
   })
 }
 
