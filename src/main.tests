@@ -293,3 +293,35 @@ test "whatever fails, a vote is saved with its verdict or not at all" {
     }
   })
 }
+
+// The queue reads the squares and then the districts. Here the move empties one district and starts
+// another, and the vote changes a range, so reads from two moments would panic or fit no state.
+test "a queue that's read while a vote and a move are saved is the queue of one moment" {
+  set_time_limit(5m)
+  with_server(() => {
+    at = Spot { district: :east, village: :bazar, square: :s1 }
+    spots = [Spot { ..at, district: :hill }, at, Spot { ..at, square: :s2 }]
+    spots_after = [Spot { ..at, district: :north, square: :s3 }, spots[1], spots[2]]
+    for number, spot in spots { register([line(House.all[number], spot)]) }
+    ann = join("ann", :volunteer)
+
+    var possible = List<Text>()
+    for layout in [spots, spots_after] {
+      for cast in [none, some(Answer.destroyed)] {
+        var plots = layout.map(spot => Plot { spot })
+        plots[1].votes[0] = cast
+        possible.push(queue_of(plots))
+      }
+    }
+
+    replies = simulate(only: [], () => tasks.map_index(4, task => match task {
+      0 => vote(ann, "h1", :destroyed)
+      1 => admin().post("/buildings", scene.batch([line(:h0, spots_after[0])]))
+      else => admin().get("/queue")
+    }))
+
+    expect replies.map(reply => reply.status()) == [200, 200, 200, 200]
+    for reply in replies[2..] { expect possible.has(reply.json_at("items")) }
+    expect admin().get("/queue").json_at("items") == possible[3]
+  })
+}

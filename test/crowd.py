@@ -68,7 +68,10 @@ def register():
 
 
 def crowd():
-    """Everyone votes twice on the same buildings. One vote decides each, so none may be lost."""
+    """Everyone votes twice on the same buildings. One vote decides each, so none may be lost.
+
+    Meanwhile buildings are moved, and the queue is read.
+    """
     tokens = [join(f"volunteer{n}", "volunteer") for n in range(21)]
 
     def work(n):
@@ -77,8 +80,20 @@ def crowd():
             for copy, answer in enumerate(["obscured", final]):
                 call("PUT", f"/buildings/{code(building)}/vote", {"answer": answer}, tokens[n], copy)
 
-    with ThreadPoolExecutor(len(tokens)) as pool:
-        list(pool.map(work, range(len(tokens))))
+    def move():
+        """Each move ends a district and starts another, and locks the buildings being voted on."""
+        for turn in range(20):
+            moved = batch([*range(10), BUILDINGS - 1])
+            moved["buildings"][-1]["district"] = f"brief{turn}"
+            call("POST", "/buildings", moved, copy=turn % 2)
+        call("POST", "/buildings", batch([BUILDINGS - 1]))
+
+    with ThreadPoolExecutor(len(tokens) + 1) as pool:
+        writers = [pool.submit(move)] + [pool.submit(work, n) for n in range(len(tokens))]
+        while not all(writer.done() for writer in writers):
+            assert len(call("GET", "/queue")["items"]) == 50
+        for writer in writers:
+            writer.result()
     for building in range(10):
         shown = call("GET", f"/buildings/{code(building)}")
         assert shown["building"]["verdict"] == "destroyed", shown
