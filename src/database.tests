@@ -2,7 +2,7 @@ import keys
 import sql
 import server/scenarios
 import server/test_db
-import ./scene { admin, join, register, vote, with_server }
+import ./scene { admin, join, register, rule, vote, with_server }
 
 with scenarios, Keys, keys.KeyChecks = scene.fake_keys()
 
@@ -23,8 +23,16 @@ test "the database refuses a second vote, and a verdict that doesn't follow" {
     expect is_refused("delete from vote")
     expect is_refused("insert into ruling values ('b1', 'minor', 'bo', now())")
     expect is_refused("update building set verdict = 'undamaged' where code = 'b2'")
+    expect is_refused("update vote set answer = 'minor'")
+    expect is_refused("update vote set building = 'b2'")
+    expect is_refused("insert into building values ('b3', 'd', 'v', 's', 0, 0, 'undamaged')")
 
     // This one leaves the verdict true.
     expect not is_refused("insert into vote values ('b1', 'bo', 'major')")
+
+    _ = rule(join("val", :validator), "b1", :destroyed)
+    expect is_refused("update ruling set answer = 'minor'")
+    expect is_refused("delete from ruling")
+    expect is_refused("update building set verdict = 'major' where code = 'b1'")
   })
 }
