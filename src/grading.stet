@@ -59,12 +59,26 @@ fn lift_ruling(validator: Validator, edit tx: Tx, code: Code) -> Outcome {
 // Makes a change to a building's evidence, and saves the verdict that follows. The building is
 // locked first, so that those who grade it take turns, and each sees what the last one saved.
 fn reconsider(edit tx: Tx, code: Code, change: fn(edit Tx) fails error.Error) -> Outcome {
+  // The evidence is read under a lock, and the verdict that's returned follows from it.
+  claim before votes_on(_, asked) { asked == code and holds_a_lock() }
+  claim before ruling_on(_, asked) { asked == code and holds_a_lock() }
+  claim if succeeds {
+    last votes_on returned votes
+      and last ruling_on returned ruling
+      and result.verdict == verdict.reach(votes, ruling?.answer)
+  }
+
   rows = access.buildings_to_judge()
   before = error.found(tx.find_for_update<Building>(rows, code))
   change(edit tx)
   after = verdict.reach(votes_on(edit tx, code), ruling_on(edit tx, code)?.answer)
   tx.save(rows, before, Building { ..copy before, verdict: after })
   Outcome { verdict: after }
+}
+
+// A claim can't read which row it was, so that's left to the tests.
+spec fn holds_a_lock() -> Bool {
+  any Tx.find_for_update<Building>(_, _, _) returned found { found is not none }
 }
 
 fn votes_on(edit tx: Tx, code: Code) -> List<Answer> {
@@ -81,13 +95,33 @@ data Evidence { building: Building, votes: Map<Text, Int>, my_vote: Answer?, rul
 Evidence is Json { writes_null = true }
 
 fn show_building(caller: SignedIn<Text>, edit tx: Tx, code: Code) -> Evidence {
+  claim if succeeds {
+    last votes_on returned votes and identical(result.votes, counts(votes))
+  }
+
   building = error.found(tx.find<Building>(access.buildings(), code))
   votes = votes_on(edit tx, code)
   mine = access.own_votes(caller).read_only()
   Evidence {
     building,
-    votes: Map.of(Answer.all, answer => (copy answer.name, votes.count(vote => vote == answer))),
+    votes: counts(votes),
     my_vote: tx.one<Answer>("select answer from {mine} where building = {code}"),
     ruling: ruling_on(edit tx, code),
+  }
+}
+
+fn counts(votes: [Answer]) -> Map<Text, Int> {
+  Map.of(Answer.all, answer => (copy answer.name, votes.count(vote => vote == answer)))
+}
+
+// The votes are read without names, but their order can follow the names. So it mustn't show.
+pub proof fn the_order_of_votes_is_hidden(votes: [Answer], reordered: [Answer], ruling: Answer?) {
+  require is_permutation(votes, reordered)
+  claim identical(counts(votes), counts(reordered))
+  claim verdict.reach(votes, ruling) == verdict.reach(reordered, ruling)
+
+  maps_go_by_entries()
+  prove every answer: Answer {
+    votes.count(vote => vote == answer) == reordered.count(vote => vote == answer)
   }
 }

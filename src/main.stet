@@ -8,6 +8,7 @@ import system
 import server/config
 import server/db { Db }
 import server/http
+import server/tables
 import ./access
 import ./accounts
 import ./database
@@ -16,6 +17,17 @@ import ./districts
 import ./places
 import ./grading
 import ./buildings
+
+// A route that reads or changes everyone's votes would need one of these, so it can't be added
+// unnoticed. Of the functions that are let off, only the first reaches votes, and only their
+// answers.
+claim never uses tables.OfMember.whole except [
+  access.anonymous_votes,
+  access.accounts,
+  access.sign_in,
+]
+
+claim never uses tables.OfMember.readable_of_members
 
 fn add_routes(edit router: http.Router<Text>) {
   // Each write sets something to a value, so a client can send it again without a key.
