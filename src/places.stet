@@ -32,9 +32,30 @@ pub const tally_columns: Sql = """
 pub data Place { code: Text, tally: Tally }
 pub Place is Row { keyed_by = ["code"] }
 
+// These spell a place's range out, so that claims about replies don't rest on Tally.range.
+pub spec fn Place.lowest(self) -> Int { @tally.destroyed }
+
+pub spec fn Place.highest(self) -> Int {
+  @tally.destroyed + @tally.unseen + @tally.obscured + @tally.disputed
+}
+
+pub spec fn Place.overlaps(self, other: Place) -> Bool {
+  @lowest() <= other.highest() and other.lowest() <= @highest()
+}
+
+// This is true of what a `group by` returns.
+pub spec fn has_distinct_codes(all: [Place]) -> Bool {
+  every at in 0..all.size {
+    every earlier in 0..at { all[earlier].code != all[at].code }
+  }
+}
+
 pub data Report is Json { code: Text, buildings: Int, destroyed: Range, verdicts: Tally }
 
 pub fn Place.report(self) -> Report {
+  claim result.code == @code and result.verdicts == @tally
+  claim result.destroyed.low == @lowest() and result.destroyed.high == @highest()
+
   Report { code: @code, buildings: @tally.size(), destroyed: @tally.range(), verdicts: @tally }
 }
 
