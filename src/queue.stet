@@ -7,8 +7,8 @@ import server/verbs { Verbs }
 import ./access { Analyst }
 import ./districts
 import ./impact { Impact }
-import ./places { Place, tally_columns }
-import ./tally { Tally }
+import ./places { Place, has_distinct_codes, tally_columns }
+import ./tally { Range, Tally }
 
 pub fn add_routes(edit router: http.Router<Text>) { router.read("GET /queue", show_queue) }
 
@@ -22,33 +22,149 @@ data Entry is Json {
   districts: List<Text>,  // those that the uncertain buildings are in
 }
 
-// Returns each square that has an uncertain building, with the most pressing first. The parts of
-// one square are next to each other.
-fn prioritize(parts: [Part], all_districts: [Place]) -> List<Entry> {
-  ranges = all_districts.map(district => district.tally.range())
-  var positions = Map<Text, Size>()
-  for at, district in all_districts { positions[district.code] = at }
+// The districts' ranges, laid out as impact.of_square takes them.
+type Contest { districts: List<Place>, ranges: List<Range>, positions: Map<Text, Size> }
+  claim @ranges.size == @districts.size
+  claim every at, district in @districts {
+    @ranges.get(at) is some(range)
+      and range.low == district.lowest()
+      and range.high == district.highest()
+  }
+  claim every code, at in @positions { at < @districts.size and @districts[at].code == code }
 
-  var entries = List<Entry>()
-  for square in parts.chunks_by(part => part.square[..]) {
-    open = square.filter(part => part.tally.uncertain() > 0)
-    first = open.first() else continue
-    var uncertain = List.filled(ranges.size, Size(0))
-    for part in open {
-      at = positions.get(part.district) else panic("both lists are read from one snapshot")
-      uncertain[at] = part.tally.uncertain()
+fn Contest.new(all: [Place]) -> Contest {
+  claim result.districts == all
+  claim every district in all { result.positions.has(district.code) }
+
+  var positions = Map<Text, Size>()
+  for at, district in all { positions[district.code] = at }
+  Contest { districts: copy all, ranges: all.map(district => district.tally.range()), positions }
+}
+
+fn Contest.impact_of(self, open: [Part]) -> Impact {
+  proved require every part in open { part.is_open() }
+  claim result.units >= 0
+  claim if has_distinct_codes(@districts) {
+    (result.units > 0) == any part in open { is_contested(part.district, @districts) }
+  }
+
+  var uncertain = List.filled(@ranges.size, Size(0))
+  for done, part in open {
+    invariant uncertain.size == @ranges.size
+    invariant every at in 0..uncertain.size {
+      (uncertain[at] > 0)
+        == any earlier in open[..done] { @positions.get(earlier.district) == some(at) }
     }
 
-    entries.push(Entry {
-      square: first.square,
-      impact: impact.of_square(uncertain, ranges),
-      uncertain: open.sum(part => part.tally.uncertain()),
-      districts: open.map(part => part.district),
-    })
+    invariant every earlier in open[..done] { @positions.has(earlier.district) }
+
+    at = @positions.get(part.district) else panic("both lists are read from one snapshot")
+    uncertain[at] = part.tally.uncertain()
+  }
+
+  impact.of_square(uncertain, @ranges)
+}
+
+// Returns none if all of the square's buildings are settled.
+fn Contest.entry_for(self, square: [Part]) -> Entry? {
+  claim (result is not none) == any part in square { part.is_open() }
+  claim if result is some(entry) {
+    entry.impact.units >= 0
+      and any part in square { part.is_open() and part.square == entry.square }
+  }
+
+  claim if result is some(entry) and has_distinct_codes(@districts) {
+    (entry.impact.units > 0) == any part in square { part.matters(@districts) }
+  }
+
+  claim if result is some(entry) {
+    entry.districts == square.filter(part => part.is_open()).map(part => part.district)
+  }
+
+  open = square.filter(part => part.tally.uncertain() > 0)
+  first = try open.first()
+  Entry {
+    square: first.square,
+    impact: @impact_of(open),
+    uncertain: open.sum(part => part.tally.uncertain()),
+    districts: open.map(part => part.district),
+  }
+}
+
+// Returns an entry for each square that has an uncertain building. The parts of one square are next
+// to each other.
+fn entries_for(parts: [Part], all: [Place]) -> List<Entry> {
+  claim if has_distinct_codes(all) {
+    every entry in result { is_backed(entry, parts, all) }
+  }
+
+  claim if has_distinct_codes(all) {
+    every part in parts { is_covered(part, result, all) }
+  }
+
+  contest = Contest(all)
+  squares = parts.chunks_by(part => part.square[..])
+  prove every part in parts {
+    any square in squares { square.has(part) }
+  }
+
+  prove every square in squares {
+    every part in square { part.square == square[0].square }
+  }
+
+  entries = squares.filter_map(square => contest.entry_for(square))
+  prove every square in squares {
+    every part in square {
+      not has_distinct_codes(all) or is_covered(part, entries, all)
+    }
+  }
+
+  entries
+}
+
+fn most_pressing(take entries: List<Entry>, limit: Limit) -> List<Entry> {
+  claim result.size == min(limit, entries.size)
+  claim is_in_order(result)
+  claim every entry in result { entries.has(entry) }
+  claim every entry in entries {
+    result.has(entry)
+      or (result.size == limit and every shown in result { is_as_pressing(shown, entry) })
   }
 
   entries.sort_by(entry => (-entry.impact, -entry.uncertain, entry.square[..]))
+  entries.truncate(limit)
   entries
+}
+
+fn prioritize(parts: [Part], all: [Place], limit: Limit) -> Queue {
+  claim result.items.size <= limit and is_in_order(result.items)
+
+  // The harm: validators are sent to a square that can't affect the ranking, while one that can is
+  // further down or left out.
+  claim every at, entry in result.items {
+    if has_distinct_codes(all) and not can_affect(entry.square, parts, all) {
+      every part in parts {
+        if part.matters(all) {
+          any earlier in 0..at { result.items[earlier].square == part.square }
+        }
+      }
+    }
+  }
+
+  // A square with an uncertain building is only left out of a full queue, and no other is in it.
+  claim every part in parts {
+    if has_distinct_codes(all) and part.is_open() and result.items.size < limit {
+      any entry in result.items { entry.square == part.square }
+    }
+  }
+
+  claim every entry in result.items {
+    if has_distinct_codes(all) {
+      any part in parts { part.square == entry.square and part.is_open() }
+    }
+  }
+
+  Queue { items: most_pressing(entries_for(parts, all), limit) }
 }
 
 type Limit = Int where 1 <= it <= 500
@@ -65,7 +181,45 @@ fn show_queue(_: Analyst, request: http.Request, wanted: Wanted) -> Queue {
     (found, tx.all<Place>("select * from {districts.totals()}"))
   })
 
-  request.compute(() => {
-    Queue { items: copy prioritize(parts, all_districts).first_items(wanted.limit) }
-  })
+  request.compute(() => prioritize(parts, all_districts, wanted.limit))
+}
+
+// ## What the queue says, in terms of the totals that were read
+
+spec fn Part.is_open(self) -> Bool { @tally.unseen + @tally.obscured + @tally.disputed > 0 }
+
+spec fn is_contested(district: Text, all: [Place]) -> Bool {
+  any own in all {
+    own.code == district and any other in all { other.code != district and own.overlaps(other) }
+  }
+}
+
+spec fn Part.matters(self, all: [Place]) -> Bool { @is_open() and is_contested(@district, all) }
+
+spec fn can_affect(square: Text, parts: [Part], all: [Place]) -> Bool {
+  any part in parts { part.square == square and part.matters(all) }
+}
+
+spec fn is_backed(entry: Entry, parts: [Part], all: [Place]) -> Bool {
+  entry.impact.units >= 0
+    and (entry.impact.units == 0 or can_affect(entry.square, parts, all))
+    and any part in parts { part.square == entry.square and part.is_open() }
+}
+
+spec fn is_covered(part: Part, entries: [Entry], all: [Place]) -> Bool {
+  not part.is_open() or any entry in entries {
+    entry.square == part.square and (entry.impact.units > 0 or not part.matters(all))
+  }
+}
+
+spec fn is_as_pressing(a: Entry, b: Entry) -> Bool {
+  if a.impact.units != b.impact.units { return a.impact.units > b.impact.units }
+  if a.uncertain != b.uncertain { return a.uncertain > b.uncertain }
+  a.square <= b.square
+}
+
+spec fn is_in_order(entries: [Entry]) -> Bool {
+  every at in 0..entries.size {
+    every earlier in 0..at { is_as_pressing(entries[earlier], entries[at]) }
+  }
 }
