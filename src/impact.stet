@@ -1,6 +1,8 @@
 // How much a square's uncertain buildings matter to the ranking. Two districts whose ranges overlap
 // need some number of buildings to be settled before either can be declared worse. A square scores
 // the share of that number which it holds, for each such pair.
+part proofs/impact
+
 import ./tally { Range }
 
 // 1 is the whole of one pair's comparison.
@@ -28,6 +30,7 @@ fn share(a: Range, b: Range, uncertain: Size) -> Int {
   claim 0 <= result <= whole
   claim (result > 0) == (uncertain > 0 and overlap(a, b))
   claim if overlap(a, b) and uncertain >= needed_to_part(a, b) { result == whole }
+  claim result == exact_share(a, b, uncertain)
 
   needed = needed_to_part(a, b)
   if needed == 0 { return 0 }
@@ -38,6 +41,7 @@ fn share(a: Range, b: Range, uncertain: Size) -> Int {
 // in this square.
 pub fn of_square(uncertain: [Size], ranges: [Range]) -> Impact {
   require uncertain.size == ranges.size
+  claim result.units == sum_over_pairs(uncertain, ranges, ranges.size)
 
   // The harm: validators are sent to a square that can't affect the ranking, or past one that can.
   claim result.units >= 0
@@ -47,19 +51,24 @@ pub fn of_square(uncertain: [Size], ranges: [Range]) -> Impact {
 
   var total = 0
   for district, here in uncertain {
+    invariant total == scored(uncertain, ranges, district, ranges.size)
     invariant total >= 0
     invariant (total > 0) == any done in 0..district {
       uncertain[done] > 0 and is_contested(done, ranges, ranges.size)
     }
 
     if here == 0 { continue }
+    spec before = total
     for other, range in ranges {
+      invariant total == before + row(uncertain, ranges, district, other)
+
       // A pair that has buildings here on both sides is scored once, from its earlier district.
       if other == district or (other < district and uncertain[other] > 0) { continue }
       total += share(ranges[district], range, here + uncertain[other])
     }
   }
 
+  proof each_pair_is_scored_once(uncertain, ranges, ranges.size)
   Impact.units(total)
 }
 
@@ -68,4 +77,26 @@ spec fn is_contested(district: Int, ranges: [Range], end: Int) -> Bool {
   any other in 0..end {
     other != district and overlap(ranges[district], ranges[other])
   }
+}
+
+// ## The size of an impact, as README.md defines it
+
+spec fn exact_share(a: Range, b: Range, held: Int) -> Int {
+  if not overlap(a, b) or held <= 0 { return 0 }
+  needed = 1 + min(a.high - b.low, b.high - a.low)
+  if held >= needed { 1_000_000 } else { (held * 1_000_000).ceil_div(needed) }
+}
+
+spec fn pair_score(held: [Int], ranges: [Range], a: Int, b: Int) -> Int {
+  opaque
+  if 0 <= a < held.size and 0 <= b < held.size and held.size == ranges.size {
+    exact_share(ranges[a], ranges[b], held[a] + held[b])
+  } else {
+    0
+  }
+}
+
+// Adds up the pairs among the first `end` districts.
+pub spec fn sum_over_pairs(held: [Int], ranges: [Range], end: Int) -> Int {
+  range_list(0, end).sum(a => range_list(0, a).sum(b => pair_score(held, ranges, a, b)))
 }
