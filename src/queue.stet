@@ -1,4 +1,6 @@
 // Gives validators the squares whose uncertain buildings matter most to the ranking.
+part proofs/queue
+
 import json { Json }
 import sql { Row }
 import server/db
@@ -24,6 +26,7 @@ data Entry is Json {
 
 // The districts' ranges, laid out as impact.of_square takes them.
 type Contest { districts: List<Place>, ranges: List<Range>, positions: Map<Text, Size> }
+  claim @ranges == ranges_of(@districts)
   claim @ranges.size == @districts.size
   claim every at, district in @districts {
     @ranges.get(at) is some(range)
@@ -48,6 +51,8 @@ fn Contest.impact_of(self, open: [Part]) -> Impact {
     (result.units > 0) == any part in open { is_contested(part.district, @districts) }
   }
 
+  claim if has_distinct_codes(@districts) { result.units == exact_impact(open, @districts) }
+
   var uncertain = List.filled(@ranges.size, Size(0))
   for done, part in open {
     invariant uncertain.size == @ranges.size
@@ -56,10 +61,18 @@ fn Contest.impact_of(self, open: [Part]) -> Impact {
         == any earlier in open[..done] { @positions.get(earlier.district) == some(at) }
     }
 
+    invariant if has_distinct_codes(@districts) {
+      every at in 0..uncertain.size { uncertain[at] == held_in(@districts[at].code, open[..done]) }
+    }
+
     invariant every earlier in open[..done] { @positions.has(earlier.district) }
 
     at = @positions.get(part.district) else panic("both lists are read from one snapshot")
-    uncertain[at] = part.tally.uncertain()
+    uncertain[at] += part.tally.uncertain()
+  }
+
+  prove if has_distinct_codes(@districts) {
+    uncertain == @districts.map(district => held_in(district.code, open))
   }
 
   impact.of_square(uncertain, @ranges)
@@ -77,8 +90,8 @@ fn Contest.entry_for(self, square: [Part]) -> Entry? {
     (entry.impact.units > 0) == any part in square { part.matters(@districts) }
   }
 
-  claim if result is some(entry) {
-    entry.districts == square.filter(part => part.is_open()).map(part => part.district)
+  claim if result is some(entry) and has_distinct_codes(@districts) {
+    describes(entry, square, @districts)
   }
 
   open = square.filter(part => part.tally.uncertain() > 0)
@@ -91,8 +104,29 @@ fn Contest.entry_for(self, square: [Part]) -> Entry? {
   }
 }
 
-// Returns an entry for each square that has an uncertain building. The parts of one square are next
-// to each other.
+fn square_of(part: Part) -> Str { part.square }
+
+// The parts of one square have to be next to each other.
+fn by_square(parts: [Part]) -> List<[Part]> {
+  claim every part in parts {
+    any square in result { square.has(part) }
+  }
+
+  claim every square in result {
+    every part in square { parts.has(part) and part.square == square[0].square }
+  }
+
+  claim if is_by_square(parts) {
+    every square in result {
+      square.size > 0 and square == parts_of(square[0].square, parts)
+    }
+  }
+
+  proof if is_by_square(parts) { each_run_is_a_whole_square(parts) }
+  parts.chunks_by(square_of)
+}
+
+// Returns an entry for each square that has an uncertain building.
 fn entries_for(parts: [Part], all: [Place]) -> List<Entry> {
   claim if has_distinct_codes(all) {
     every entry in result { is_backed(entry, parts, all) }
@@ -102,16 +136,12 @@ fn entries_for(parts: [Part], all: [Place]) -> List<Entry> {
     every part in parts { is_covered(part, result, all) }
   }
 
+  claim if has_distinct_codes(all) and is_by_square(parts) {
+    every entry in result { describes(entry, parts_of(entry.square, parts), all) }
+  }
+
   contest = Contest(all)
-  squares = parts.chunks_by(part => part.square[..])
-  prove every part in parts {
-    any square in squares { square.has(part) }
-  }
-
-  prove every square in squares {
-    every part in square { part.square == square[0].square }
-  }
-
+  squares = by_square(parts)
   entries = squares.filter_map(square => contest.entry_for(square))
   prove every square in squares {
     every part in square {
@@ -138,6 +168,19 @@ fn most_pressing(take entries: List<Entry>, limit: Limit) -> List<Entry> {
 
 fn prioritize(parts: [Part], all: [Place], limit: Limit) -> Queue {
   claim result.items.size <= limit and is_in_order(result.items)
+
+  claim if has_distinct_codes(all) and is_by_square(parts) {
+    every entry in result.items { describes(entry, parts_of(entry.square, parts), all) }
+  }
+
+  // A square that's left out has no more impact than any that's shown.
+  claim every part in parts {
+    if has_distinct_codes(all) and is_by_square(parts) and part.is_open() {
+      result.items.any(entry => entry.square == part.square) or every shown in result.items {
+        shown.impact.units >= exact_impact(open_of(parts_of(part.square, parts)), all)
+      }
+    }
+  }
 
   // The harm: validators are sent to a square that can't affect the ranking, while one that can is
   // further down or left out.
@@ -186,7 +229,42 @@ fn show_queue(_: Analyst, request: http.Request, wanted: Wanted) -> Queue {
 
 // ## What the queue says, in terms of the totals that were read
 
-spec fn Part.is_open(self) -> Bool { @tally.unseen + @tally.obscured + @tally.disputed > 0 }
+spec fn is_by_square(parts: [Part]) -> Bool {
+  every at in 0..parts.size {
+    every earlier in 0..at { parts[earlier].square <= parts[at].square }
+  }
+}
+
+spec fn parts_of(square: Text, parts: [Part]) -> [Part] {
+  parts.filter(part => part.square == square)
+}
+
+spec fn Part.unsettled(self) -> Int { @tally.unseen + @tally.obscured + @tally.disputed }
+
+spec fn Part.is_open(self) -> Bool { @unsettled() > 0 }
+
+spec fn open_of(parts: [Part]) -> [Part] { parts.filter(part => part.is_open()) }
+
+spec fn held_in(district: Text, square: [Part]) -> Int {
+  square.sum(part => if part.district == district { part.unsettled() } else { 0 })
+}
+
+spec fn ranges_of(all: [Place]) -> [Range] { all.map(district => district.tally.range()) }
+
+spec fn exact_impact(square: [Part], all: [Place]) -> Int {
+  impact.sum_over_pairs(
+    all.map(district => held_in(district.code, square)),
+    ranges_of(all),
+    all.size,
+  )
+}
+
+spec fn describes(entry: Entry, square: [Part], all: [Place]) -> Bool {
+  open = open_of(square)
+  entry.impact.units == exact_impact(open, all)
+    and entry.uncertain == open.sum(part => part.unsettled())
+    and entry.districts == open.map(part => part.district)
+}
 
 spec fn is_contested(district: Text, all: [Place]) -> Bool {
   any own in all {
