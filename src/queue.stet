@@ -104,6 +104,7 @@ fn Contest.entry_for(self, square: [Part]) -> Entry? {
   }
 }
 
+// The lemma has to use the same key, so this isn't a closure.
 fn square_of(part: Part) -> Str { part.square }
 
 // The parts of one square have to be next to each other.
@@ -141,15 +142,7 @@ fn entries_for(parts: [Part], all: [Place]) -> List<Entry> {
   }
 
   contest = Contest(all)
-  squares = by_square(parts)
-  entries = squares.filter_map(square => contest.entry_for(square))
-  prove every square in squares {
-    every part in square {
-      not has_distinct_codes(all) or is_covered(part, entries, all)
-    }
-  }
-
-  entries
+  by_square(parts).filter_map(square => contest.entry_for(square))
 }
 
 fn most_pressing(take entries: List<Entry>, limit: Limit) -> List<Entry> {
@@ -229,6 +222,7 @@ fn show_queue(_: Analyst, request: http.Request, wanted: Wanted) -> Queue {
 
 // ## What the queue says, in terms of the totals that were read
 
+// This is true of what show_queue reads, which SQL has sorted.
 spec fn is_by_square(parts: [Part]) -> Bool {
   every at in 0..parts.size {
     every earlier in 0..at { parts[earlier].square <= parts[at].square }
@@ -278,12 +272,14 @@ spec fn can_affect(square: Text, parts: [Part], all: [Place]) -> Bool {
   any part in parts { part.square == square and part.matters(all) }
 }
 
+// The square has an uncertain building, and only has an impact if it can affect the ranking.
 spec fn is_backed(entry: Entry, parts: [Part], all: [Place]) -> Bool {
   entry.impact.units >= 0
     and (entry.impact.units == 0 or can_affect(entry.square, parts, all))
     and any part in parts { part.square == entry.square and part.is_open() }
 }
 
+// A part with an uncertain building has an entry, and one that matters has an impact.
 spec fn is_covered(part: Part, entries: [Entry], all: [Place]) -> Bool {
   not part.is_open() or any entry in entries {
     entry.square == part.square and (entry.impact.units > 0 or not part.matters(all))

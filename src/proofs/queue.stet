@@ -13,19 +13,15 @@ proof fn each_run_is_a_whole_square(parts: [Part]) {
     prove runs[1..] == parts[end..].chunks_by(square_of)
     prove every at in 0..end { parts[at].square == parts[0].square }
     prove end == parts.size or parts[end].square != parts[0].square
+
+    // Since they're sorted, the first square never comes back.
     prove every at in end..parts.size { parts[at].square != parts[0].square }
-    prove is_by_square(parts[end..])
     each_run_is_a_whole_square(parts[end..])
-    prove parts == parts[..end] + parts[end..]
     prove parts_of(parts[0].square, parts[..end]) == parts[..end]
     prove parts_of(parts[0].square, parts[end..]).is_empty()
-    prove parts_of(parts[0].square, parts) == parts[..end]
     prove every run in runs[1..] { run == parts_of(run[0].square, parts) } by {
-      prove parts[end..].has(run[0])
       prove run[0].square != parts[0].square
       prove parts_of(run[0].square, parts[..end]).is_empty()
-      prove parts_of(run[0].square, parts)
-        == parts_of(run[0].square, parts[..end]) + parts_of(run[0].square, parts[end..])
     }
   }
 }
