@@ -41,7 +41,19 @@ test "a batch with one bad building registers none" {
       expect admin().post("/buildings", good.replace(from, to)).status() == 400
     }
 
+    apart = batch(["b1 d v s", "b2 d v s", "b1 d v s"])
+    expect admin().post("/buildings", apart).text_at("code") == "repeated_code"
     expect column(admin().get("/buildings"), "code") == ""
+  })
+}
+
+test "a building can be anywhere on the globe, and nowhere else" {
+  with_server(() => {
+    one = batch(["b1 d v s"])
+    for (from, edge) in [("28.2", "90"), ("28.2", "-90"), ("84.75", "180"), ("84.75", "-180")] {
+      expect admin().post("/buildings", one.replace(from, edge)).status() == 200
+      expect admin().post("/buildings", one.replace(from, "{edge}.01")).status() == 400
+    }
   })
 }
 

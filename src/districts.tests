@@ -60,6 +60,16 @@ test "each district is ranked against all the others, and listed by high, then l
   })
 }
 
+test "no district is left out of the ranking, even if there are more than a page would hold" {
+  with_server(() => {
+    lines = List.filled_by(501, at => "b{at} d{at} v s")
+    register(lines.map(line => line[..]))
+    listed = admin().get("/districts")
+    expect listed.int_at("items.size") == 501 and listed.int_at("items.500.rank.last") == 501
+    expect admin().get("/districts/d0").int_at("overlaps.size") == 500
+  })
+}
+
 test "the ranking is for validators and coordinators, and has only registered districts" {
   with_server(() => {
     expect admin().get("/districts").json_at("items") == "[]"

@@ -116,6 +116,9 @@ test "the latest ruling stands, and says who gave it" {
     _ = rule(val, "b1", :undamaged)
     expect rule(wen, "b1", :obscured).text_at("verdict") == "obscured"
     expect val.get("/buildings/b1").text_at("ruling.validator") == "wen"
+
+    // Any validator may lift it, and the one that it replaced doesn't come back.
+    expect val.delete("/buildings/b1/ruling").text_at("verdict") == "unseen"
   })
 }
 

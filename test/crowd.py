@@ -115,6 +115,15 @@ def reports():
     impacts = [entry["impact"] for entry in get("/queue?limit=500")["items"]]
     assert len(impacts) == 500 and impacts == sorted(impacts, reverse=True) and impacts[-1] > 0
 
+    # The square that's read last is found, once it has doubled and so matters most.
+    last = code((BUILDINGS - 1) // PER_SQUARE)
+    doubled = batch(range(BUILDINGS - 2 * PER_SQUARE, BUILDINGS))
+    for building in doubled["buildings"]:
+        building["square"] = last
+    call("POST", "/buildings", doubled)
+    [first] = call("GET", "/queue?limit=1")["items"]
+    assert (first["square"], first["uncertain"]) == (last, 2 * PER_SQUARE), first
+
 
 servers = [
     subprocess.Popen([os.environ["PROGRAM"]], env={**os.environ, "PORT": str(port), "ADMIN_TOKEN": ADMIN})
