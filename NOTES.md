@@ -14,6 +14,10 @@ SPEC.md is silent on these. Each has the answer that the program gives today.
 - **What does "worse" compare?** The number of destroyed buildings, and not their share.
 - **Which squares "most affect the ranking"?** Those whose uncertain buildings go furthest toward
   separating the districts whose ranges overlap.
+- **Is the admin trusted with votes?** The admin hands out the tokens, so they can issue a new one
+  for any account and use it to see or change that account's votes, or to rule as a validator. That
+  ends the owner's token, so the owner would notice. Rules 2, 3 and 8 take whoever has an account's
+  token to be its owner. Should volunteers sign in by a secret that the admin never sees?
 
 ## Rules that must always hold
 1. A place that nobody has seen never looks undamaged.
@@ -24,6 +28,7 @@ SPEC.md is silent on these. Each has the answer that the program gives today.
 5. Unseen, obscured and disputed buildings widen a range by exactly their number.
 6. One district is declared worse than another only when their ranges don't overlap.
 7. Validators aren't sent to a square that can't affect the ranking while there's one that can.
+8. Nobody is shown who cast a vote, other than their own.
 
 ## Other rules
 - A place exists only while it has a building. Any other gets 404, and never a range of 0 to 0.
@@ -34,6 +39,6 @@ SPEC.md is silent on these. Each has the answer that the program gives today.
 - A building that's moved keeps its votes and ruling. Buildings and accounts are never deleted.
 - Votes cast under a ruling are kept, and count again if it's lifted. Any validator may lift it.
 - A new role or token applies from the account's next request. Its votes and rulings stay.
-- Nobody is shown who cast a vote. Everyone who's signed in can see who gave a ruling.
+- Everyone who's signed in can see who gave a ruling, and when. One that replaces another has its own time.
 - The queue has every square with an uncertain building, up to its limit, even one whose impact is 0.
   Ties go to the square with more uncertain buildings, and then by code.
