@@ -163,3 +163,18 @@ test "a ruling wins over votes that are cast at the same time" {
     expect saved_verdict() == "destroyed"
   })
 }
+
+test "a ruling that's still arriving when its validator is made a coordinator isn't saved" {
+  with_building(() => {
+    val = join("val", :validator)
+    (status, _) = tasks.all(
+      () => rule(val.with_slow_body(20s), "b1", :undamaged).status(),
+      () => {
+        wait(1s)
+        set_role("val", :coordinator)
+      },
+    )
+
+    expect saved_verdict() == "unseen" and status == 403
+  })
+}
