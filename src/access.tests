@@ -1,10 +1,12 @@
-// These tests call every route, including any that's added later, as every kind of caller.
+// The first three tests call every route, including any that's added later, as every kind of
+// caller.
 import keys
+import tasks
 import server/access_test { Customer }
-import server/scenarios { TestClient, anonymous }
+import server/scenarios { TestClient, anonymous, wait }
 import server/test_db
 import server/two_worlds
-import ./scene { admin, join, register, rule, vote, with_server }
+import ./scene { admin, join, register, rule, set_role, vote, with_server }
 
 with scenarios, Keys, keys.KeyChecks = scene.fake_keys()
 
@@ -83,4 +85,75 @@ fn set_up_team(name: Str) -> Customer {
 test "no route lets anyone change another's vote, or do what their role may not" {
   set_time_limit(5m)
   access_test.run(with_server, set_up_team, [:shared("/*")], read_rows: test_db.rows)
+}
+
+// ## Losing access partway through a request
+
+table Write | method: Str | path: Str              | role: Role {
+  cast      | "PUT"       | "/buildings/b1/vote"   | :volunteer
+  withdraw  | "DELETE"    | "/buildings/b1/vote"   | :volunteer
+  give      | "PUT"       | "/buildings/b1/ruling" | :validator
+  lift      | "DELETE"    | "/buildings/b1/ruling" | :validator
+}
+
+// Returns a client with the role for this write, who has left something for it to change.
+fn ready_for(write: Write) -> TestClient {
+  register(["b1 d v s"])
+  ann = join("ann", write.role)
+  expect ann.put(write.path, `{"answer":"destroyed"}`).status() == 200
+  ann
+}
+
+fn send(client: TestClient, write: Write) -> Int {
+  client.call(write.method, write.path, `{"answer":"undamaged"}`).status()
+}
+
+// Gives the account another role, or else a new token. Returns the building as it is just after.
+fn change_account(role: Role?) -> Text {
+  if role is some(new) {
+    set_role("ann", new)
+  } else {
+    expect admin().post("/accounts/ann/token", "").status() == 201
+  }
+
+  admin().get("/buildings/b1").body
+}
+
+// What a request would get if it began after that change.
+fn status_after(write: Write, role: Role?) -> Int {
+  new = role else return 401
+  if new == write.role or write == :withdraw { 200 } else { 403 }
+}
+
+test "a write that's still arriving is judged by its account as that is now" {
+  set_time_limit(5m)
+  (write, role) = (each(Write.all), each([none] + Role.all.map(role => some(role))))
+  with_server(() => {
+    ann = ready_for(write)
+    (status, shown) = tasks.all(
+      () => send(ann.with_slow_body(800ms), write),
+      () => {
+        wait(200ms)
+        change_account(role)
+      },
+    )
+
+    expect status == status_after(write, role)
+    expect (admin().get("/buildings/b1").body != shown) == (status == 200)
+  })
+}
+
+test "once the admin is told that someone has lost access, no write of theirs is saved" {
+  set_time_limit(5m)
+  (write, role) = each<(Write, Role?)>((:cast, none), (:give, :coordinator))
+  with_server(() => {
+    ann = ready_for(write)
+    (status, shown) = simulate(only: [], () => {
+      tasks.all(() => send(ann, write), () => change_account(role))
+    })
+
+    expect status == 200 or status == status_after(write, role)
+    expect admin().get("/buildings/b1").body == shown
+    expect shown.contains(`"verdict":"undamaged"`) == (status == 200)
+  })
 }
