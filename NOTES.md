@@ -29,6 +29,7 @@ SPEC.md is silent on these. Each has the answer that the program gives today.
 6. One district is declared worse than another only when their ranges don't overlap.
 7. Validators aren't sent to a square that can't affect the ranking while there's one that can.
 8. Nobody is shown who cast a vote, other than their own.
+9. Once the admin has replaced a token or changed a role, no write is saved under the old one.
 
 ## Other rules
 - A place exists only while it has a building. Any other gets 404, and never a range of 0 to 0.
@@ -38,7 +39,8 @@ SPEC.md is silent on these. Each has the answer that the program gives today.
 - A batch of buildings is refused whole if one is invalid or two have the same code.
 - A building that's moved keeps its votes and ruling. Buildings and accounts are never deleted.
 - Votes cast under a ruling are kept, and count again if it's lifted. Any validator may lift it.
-- A new role or token applies from the account's next request. Its votes and rulings stay.
+- An account's votes and rulings stay when it's given a new role or token. A read that's under way
+  may still be answered.
 - Everyone who's signed in can see who gave a ruling, and when. One that replaces another has its own time.
 - The queue has every square with an uncertain building, up to its limit, even one whose impact is 0.
   Ties go to the square with more uncertain buildings, and then by code.

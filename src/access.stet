@@ -6,6 +6,7 @@ import json { Json }
 import keys
 import sql { Row }
 import server/auth
+import server/db { Tx }
 import server/http { SignedIn, Staff }
 import server/tables
 import server/verbs
@@ -23,48 +24,77 @@ pub Role is Row
 pub const admin_rank = Role.all.size
 const admin_id: Str = "(admin)"
 
-pub type Admin = Staff<Text>
+pub type Admin = Staff<Identity>
 
 // Whoever may read the totals, which is anyone but a volunteer.
-pub type Analyst = verbs.HasRole<Text, 1>
+pub type Analyst = verbs.HasRole<Identity, 1>
 expect Int(Role.validator) == 1
 
-pub check Volunteer { pub readonly caller: SignedIn<Text> }
-
-pub Volunteer is verbs.Caller<Text> {
-  checks = ["volunteer"]
-  fn admit(take by: SignedIn<Text>, _given: (), edit _tx: verbs.NoDatabase) -> Volunteer {
-    if by.role != Int(Role.volunteer) { fail error.forbidden("only a volunteer can vote") }
-    Volunteer { caller: by }
-  }
-}
-
-pub check Validator { pub readonly name: Text }
-
-pub Validator is verbs.Caller<Text> {
-  checks = ["validator"]
-  fn admit(take by: SignedIn<Text>, _given: (), edit _tx: verbs.NoDatabase) -> Validator {
-    if by.role != Int(Role.validator) { fail error.forbidden("only a validator can rule") }
-    Validator { name: by.id }
-  }
-}
+// Who signed in, and by which stored token. The admin has none.
+pub type Identity { name: Text, token_hash: [u8; 32]? }
 
 data TokenOwner is Row { name: Text, role: Role }
 
 // The admin's token is a setting. Every other is stored, as its hash.
-pub fn sign_in(request: http.SignInRequest, admin_token: keys.Key) -> auth.SignIn<Text> {
+pub fn sign_in(request: http.SignInRequest, admin_token: keys.Key) -> auth.SignIn<Identity> {
   proof = auth.verify_key("ADMIN_TOKEN", request.bearer(), admin_token) catch e {
     return auth.key_unavailable(e)
   }
 
   if proof is not none {
-    return auth.by_proof_lookup(proof, _ => :found(copy admin_id, admin_rank))
+    admin = Identity { name: admin_id, token_hash: none }
+    return auth.by_proof_lookup_with_id(proof, _ => :found(admin, admin_rank), who => who.name)
   }
 
-  auth.by_hash(request.bearer(), hash => {
-    owner = Accounts.whole().find_by_token<TokenOwner>("token_hash", hash) else return :unknown
-    :found(owner.name, Int(owner.role))
-  })
+  auth.by_hash_with_id(
+    request.bearer(),
+    hash => {
+      owner = Accounts.whole().find_by_token<TokenOwner>("token_hash", hash) else return :unknown
+      :found(Identity { name: owner.name, token_hash: hash }, Int(owner.role))
+    },
+    who => who.name,
+  )
+}
+
+// Anyone who's signed in and is about to write. A request may be much older than its transaction,
+// so this has the role as it is now, which is none for the admin.
+pub check Writer { caller: SignedIn<Identity>, role: Role? }
+
+pub Writer is verbs.Caller<Identity> {
+  checks = ["current token"]
+  fn admit(take by: SignedIn<Identity>, _given: (), edit tx: Tx) -> Writer { writer(by, edit tx) }
+}
+
+// The account stays locked until the commit, so the admin's change to it comes wholly before the
+// write or wholly after. A shared lock would let a stream of writes keep the admin waiting.
+fn writer(take caller: SignedIn<Identity>, edit tx: Tx) -> Writer {
+  hash = caller.id.token_hash else return Writer { caller, role: none }
+  own = Accounts.writable(caller.owner())
+  role = tx.one<Role>("select role from {own} where token_hash = {hash} for no key update")
+    else fail error.new(401, "this token has been replaced")
+  Writer { caller, role }
+}
+
+pub check Volunteer { pub readonly writer: Writer }
+
+pub Volunteer is verbs.Caller<Identity> {
+  checks = ["volunteer"]
+  fn admit(take by: SignedIn<Identity>, _given: (), edit tx: Tx) -> Volunteer {
+    current = writer(by, edit tx)
+    if current.role != :volunteer { fail error.forbidden("only a volunteer can vote") }
+    Volunteer { writer: current }
+  }
+}
+
+pub check Validator { pub readonly name: Text }
+
+pub Validator is verbs.Caller<Identity> {
+  checks = ["validator"]
+  fn admit(take by: SignedIn<Identity>, _given: (), edit tx: Tx) -> Validator {
+    current = writer(by, edit tx)
+    if current.role != :validator { fail error.forbidden("only a validator can rule") }
+    Validator { name: current.caller.id.name }
+  }
 }
 
 // ## Tables
@@ -101,7 +131,9 @@ Votes is tables.OfMember {
   member_column = "volunteer"
 }
 
-pub fn own_votes(caller: SignedIn<Text>) -> sql.Writable<Votes> { Votes.writable(caller.owner()) }
+pub fn own_votes(caller: SignedIn<Identity>) -> sql.Rows<Votes> { Votes.readable(caller.owner()) }
+
+pub fn votes_to_cast(by: Writer) -> sql.Writable<Votes> { Votes.writable(by.caller.owner()) }
 
 pub data AnonymousVote is Row { answer: Answer }
 

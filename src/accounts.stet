@@ -7,7 +7,7 @@ import server/verbs { Verbs }
 import ./access { Admin, Role }
 import ./code { Code }
 
-pub fn add_routes(edit router: http.Router<Text>) {
+pub fn add_routes(edit router: http.Router<access.Identity>) {
   router.change("PUT /accounts/:name", set_account)
   router.change("POST /accounts/:name/token", replace_token)
 }

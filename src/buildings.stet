@@ -11,7 +11,7 @@ import ./access { Admin }
 import ./code { Code }
 import ./verdict { Verdict }
 
-pub fn add_routes(edit router: http.Router<Text>) {
+pub fn add_routes(edit router: http.Router<access.Identity>) {
   router.with(http.Options { max_body: 4_000_000 }, group => {
     group.change("POST /buildings", register_batch)
   })
@@ -73,7 +73,11 @@ data Filter is http.Query {
   verdict: Verdict? = none,
 }
 
-fn list_buildings(_: SignedIn<Text>, filter: Filter, paging: owned.Wanted<500>) -> Page<Building> {
+fn list_buildings(
+  _: SignedIn<access.Identity>,
+  filter: Filter,
+  paging: owned.Wanted<500>,
+) -> Page<Building> {
   var rows = access.buildings()
   if filter.district is some(district) { rows = rows.where("district = {district}") }
   if filter.village is some(village) { rows = rows.where("village = {village}") }

@@ -11,7 +11,7 @@ import ./places { Place, tally_columns }
 import ./ranking { Rank, is_worse }
 import ./tally { Range, Tally }
 
-pub fn add_routes(edit router: http.Router<Text>) {
+pub fn add_routes(edit router: http.Router<access.Identity>) {
   router.read("GET /districts", list_districts)
   router.read("GET /districts/:district", show_district)
 }

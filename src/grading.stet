@@ -5,12 +5,12 @@ import sql { Row }
 import server/db { Tx }
 import server/http { SignedIn }
 import server/verbs { Verbs }
-import ./access { Validator, Volunteer }
+import ./access { Validator, Volunteer, Writer }
 import ./buildings { Building }
 import ./code { Code }
 import ./verdict { Answer, Verdict }
 
-pub fn add_routes(edit router: http.Router<Text>) {
+pub fn add_routes(edit router: http.Router<access.Identity>) {
   router.query("GET /buildings/:code", show_building)
   router.change("PUT /buildings/:code/vote", cast_vote)
   router.change("DELETE /buildings/:code/vote", withdraw_vote)
@@ -24,7 +24,7 @@ data Outcome is Json { verdict: Verdict }
 fn cast_vote(volunteer: Volunteer, edit tx: Tx, code: Code, sent: Submission) -> Outcome {
   reconsider(edit tx, code, same => {
     same.execute("""
-      insert into {access.own_votes(volunteer.caller)} (building, answer)
+      insert into {access.votes_to_cast(volunteer.writer)} (building, answer)
       values ({code}, {sent.answer})
       on conflict (building, volunteer) do update set answer = excluded.answer
       """)
@@ -32,9 +32,9 @@ fn cast_vote(volunteer: Volunteer, edit tx: Tx, code: Code, sent: Submission) ->
 }
 
 // Anyone may withdraw their own, since a volunteer may have been given another role since.
-fn withdraw_vote(caller: SignedIn<Text>, edit tx: Tx, code: Code) -> Outcome {
+fn withdraw_vote(writer: Writer, edit tx: Tx, code: Code) -> Outcome {
   reconsider(edit tx, code, same => {
-    same.execute("delete from {access.own_votes(caller)} where building = {code}")
+    same.execute("delete from {access.votes_to_cast(writer)} where building = {code}")
   })
 }
 
@@ -94,14 +94,14 @@ fn ruling_on(edit tx: Tx, code: Code) -> Ruling? {
 data Evidence { building: Building, votes: Map<Text, Int>, my_vote: Answer?, ruling: Ruling? }
 Evidence is Json { writes_null = true }
 
-fn show_building(caller: SignedIn<Text>, edit tx: Tx, code: Code) -> Evidence {
+fn show_building(caller: SignedIn<access.Identity>, edit tx: Tx, code: Code) -> Evidence {
   claim if succeeds {
     last votes_on returned votes and identical(result.votes, counts(votes))
   }
 
   building = error.found(tx.find<Building>(access.buildings(), code))
   votes = votes_on(edit tx, code)
-  mine = access.own_votes(caller).read_only()
+  mine = access.own_votes(caller)
   Evidence {
     building,
     votes: counts(votes),

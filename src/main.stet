@@ -29,7 +29,7 @@ claim never uses tables.OfMember.whole except [
 
 claim never uses tables.OfMember.readable_of_members
 
-fn add_routes(edit router: http.Router<Text>) {
+fn add_routes(edit router: http.Router<access.Identity>) {
   // Each write sets something to a value, so a client can send it again without a key.
   router.ignore_idempotency_keys()
   accounts.add_routes(edit router)

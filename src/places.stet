@@ -11,7 +11,7 @@ import ./access { Analyst }
 import ./code { Code }
 import ./tally { Range, Tally }
 
-pub fn add_routes(edit router: http.Router<Text>) {
+pub fn add_routes(edit router: http.Router<access.Identity>) {
   router.read("GET /squares", list_squares)
   router.read("GET /squares/:square", show_square)
   router.query("GET /districts/:district/villages", list_villages)

@@ -12,7 +12,9 @@ import ./impact { Impact }
 import ./places { Place, has_distinct_codes, tally_columns }
 import ./tally { Range, Tally }
 
-pub fn add_routes(edit router: http.Router<Text>) { router.read("GET /queue", show_queue) }
+pub fn add_routes(edit router: http.Router<access.Identity>) {
+  router.read("GET /queue", show_queue)
+}
 
 // The buildings that one square has in one district.
 data Part is Row { square: Text, district: Text, tally: Tally }
