@@ -3,50 +3,14 @@
 
 BUILDINGS, DISTRICTS and PER_SQUARE make it larger, for timing it by hand.
 """
-import http.client
-import json
 import os
-import subprocess
-import time
 from concurrent.futures import ThreadPoolExecutor
 
-ADMIN = "the-admin-token-for-this-script"
-PORTS = [int(os.environ["PORT"]), int(os.environ["PORT"]) + 1]
+from service import BATCH, call, code, join, running, timed
+
 BUILDINGS = int(os.environ.get("BUILDINGS", 20_000))
 DISTRICTS = int(os.environ.get("DISTRICTS", 80))
 PER_SQUARE = int(os.environ.get("PER_SQUARE", 20))
-BATCH = 5000
-
-
-def call(method, path, body=None, token=ADMIN, copy=0, status=200):
-    connection = http.client.HTTPConnection("127.0.0.1", PORTS[copy], timeout=60)
-    headers = {"authorization": f"Bearer {token}", "content-type": "application/json"}
-    connection.request(method, path, None if body is None else json.dumps(body), headers)
-    reply = connection.getresponse()
-    text = reply.read()
-    connection.close()
-    assert reply.status == status, (method, path, reply.status, text[:300])
-    return json.loads(text) if reply.getheader("content-type", "").startswith("application/json") else text
-
-
-def timed(label, work):
-    began = time.monotonic()
-    result = work()
-    print(f"{label}: {time.monotonic() - began:.2f} s", flush=True)
-    return result
-
-
-def wait_until_up(copy):
-    for _ in range(600):
-        try:
-            return call("GET", "/healthz", copy=copy)
-        except OSError:
-            time.sleep(0.1)
-    raise SystemExit("the server didn't start")
-
-
-def code(number):
-    return f"{number:064}"  # the longest that's allowed
 
 
 def batch(numbers):
@@ -54,11 +18,6 @@ def batch(numbers):
         {"code": code(n), "district": code(n * DISTRICTS // BUILDINGS), "village": code(n // 100),
          "square": code(n // PER_SQUARE), "latitude": -28.123456789012, "longitude": -174.123456789012}
         for n in numbers]}
-
-
-def join(name, role):
-    call("PUT", f"/accounts/{name}", {"role": role})
-    return call("POST", f"/accounts/{name}/token", status=201)["token"]
 
 
 def register():
@@ -125,16 +84,7 @@ def reports():
     assert (first["square"], first["uncertain"]) == (last, 2 * PER_SQUARE), first
 
 
-servers = [
-    subprocess.Popen([os.environ["PROGRAM"]], env={**os.environ, "PORT": str(port), "ADMIN_TOKEN": ADMIN})
-    for port in PORTS]
-try:
-    for copy in range(len(PORTS)):
-        wait_until_up(copy)
+with running(copies=2):
     timed(f"registering {BUILDINGS} buildings", register)
     timed("the crowd", crowd)
     reports()
-finally:
-    for server in servers:
-        server.terminate()
-        server.wait()

@@ -1,0 +1,62 @@
+"""Starts and calls the built server, for the scripts beside this file."""
+import contextlib
+import http.client
+import json
+import os
+import subprocess
+import time
+
+ADMIN = "the-admin-token-for-this-script"
+PORTS = [int(os.environ["PORT"]), int(os.environ["PORT"]) + 1]
+BATCH = 5000
+
+
+def call(method, path, body=None, token=ADMIN, copy=0, status=200):
+    connection = http.client.HTTPConnection("127.0.0.1", PORTS[copy], timeout=60)
+    headers = {"authorization": f"Bearer {token}", "content-type": "application/json"}
+    connection.request(method, path, None if body is None else json.dumps(body), headers)
+    reply = connection.getresponse()
+    text = reply.read()
+    connection.close()
+    assert reply.status == status, (method, path, reply.status, text[:300])
+    return json.loads(text) if reply.getheader("content-type", "").startswith("application/json") else text
+
+
+def timed(label, work):
+    began = time.monotonic()
+    result = work()
+    print(f"{label}: {time.monotonic() - began:.2f} s", flush=True)
+    return result
+
+
+def wait_until_up(copy):
+    for _ in range(600):
+        try:
+            return call("GET", "/healthz", copy=copy)
+        except OSError:
+            time.sleep(0.1)
+    raise SystemExit("the server didn't start")
+
+
+@contextlib.contextmanager
+def running(copies):
+    servers = [
+        subprocess.Popen([os.environ["PROGRAM"]], env={**os.environ, "PORT": str(port), "ADMIN_TOKEN": ADMIN})
+        for port in PORTS[:copies]]
+    try:
+        for copy in range(copies):
+            wait_until_up(copy)
+        yield
+    finally:
+        for server in servers:
+            server.terminate()
+            server.wait()
+
+
+def code(number):
+    return f"{number:064}"  # the longest that's allowed
+
+
+def join(name, role):
+    call("PUT", f"/accounts/{name}", {"role": role})
+    return call("POST", f"/accounts/{name}/token", status=201)["token"]
