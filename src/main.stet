@@ -29,6 +29,11 @@ claim never uses tables.OfMember.whole except [
 
 claim never uses tables.OfMember.readable_of_members
 
+// Buildings, squares and villages are too many for one request to hold, so they're read by the page
+// or in batches. Only the districts, and the votes on one building, are read whole.
+claim never uses db.all except [districts.load]
+claim never uses db.Tx.all except [grading.votes_on]
+
 fn add_routes(edit router: http.Router<access.Identity>) {
   // Each write sets something to a value, so a client can send it again without a key.
   router.ignore_idempotency_keys()
