@@ -294,7 +294,7 @@ test "whatever fails, a vote is saved with its verdict or not at all" {
   })
 }
 
-// The queue reads the squares and then the districts. Here the move empties one district and starts
+// The queue reads the districts and the squares. Here the move empties one district and starts
 // another, and the vote changes a range, so reads from two moments would panic or fit no state.
 test "a queue that's read while a vote and a move are saved is the queue of one moment" {
   set_time_limit(5m)

@@ -7,7 +7,6 @@ import server/db
 import server/http
 import server/verbs { Verbs }
 import ./access { Analyst }
-import ./districts
 import ./impact { Impact }
 import ./places { Place, has_distinct_codes, tally_columns }
 import ./tally { Range, Tally }
@@ -25,6 +24,9 @@ data Entry is Json {
   uncertain: Int,
   districts: List<Text>,  // those that the uncertain buildings are in
 }
+
+// The queue is in the order of these.
+fn Entry.key(self) -> (Impact, Int, Str) { (-@impact, -@uncertain, @square) }
 
 // The districts' ranges, laid out as impact.of_square takes them.
 type Contest { districts: List<Place>, ranges: List<Range>, positions: Map<Text, Size> }
@@ -69,7 +71,7 @@ fn Contest.impact_of(self, open: [Part]) -> Impact {
 
     invariant every earlier in open[..done] { @positions.has(earlier.district) }
 
-    at = @positions.get(part.district) else panic("both lists are read from one snapshot")
+    at = @positions.get(part.district) else panic("the districts and the squares are read together")
     uncertain[at] += part.tally.uncertain()
   }
 
@@ -106,62 +108,66 @@ fn Contest.entry_for(self, square: [Part]) -> Entry? {
   }
 }
 
-// The lemma has to use the same key, so this isn't a closure.
-fn square_of(part: Part) -> Str { part.square }
+// The most pressing of the squares that have been added. Only proofs see the others.
+type Shortlist {
+  contest: Contest,
+  limit: Limit,
+  items: List<Entry> = [],
+  parts: ProofOnly<List<Part>> = proof_only([]),
+  entries: ProofOnly<List<Entry>> = proof_only([]),
+}
+  claim are_entries_for(@entries, @parts, @contest.districts)
+  claim are_most_pressing(@items, @entries, @limit)
 
-// The parts of one square have to be next to each other.
-fn by_square(parts: [Part]) -> List<[Part]> {
-  claim every part in parts {
-    any square in result { square.has(part) }
-  }
+fn Shortlist.add(edit self, square: [Part]) {
+  proved require is_next_square(square, @parts)
+  claim @parts == old @parts + square
+  claim @limit == old @limit and @contest.districts == old @contest.districts
 
-  claim every square in result {
-    every part in square { parts.has(part) and part.square == square[0].square }
-  }
+  found = @contest.entry_for(square)
+  proof one_more_square(@entries, @parts, @contest.districts, square, found)
+  @parts = proof_only(@parts + square)
+  entry = found else return
 
-  claim if is_by_square(parts) {
-    every square in result {
-      square.size > 0 and square == parts_of(square[0].square, parts)
-    }
-  }
-
-  proof if is_by_square(parts) { each_run_is_a_whole_square(parts) }
-  parts.chunks_by(square_of)
+  at = @items.partition_point(shown => shown.key() <= entry.key())
+  proof one_more_entry(@items, @entries, @limit, entry, at)
+  @entries = proof_only(@entries + [entry])
+  @items.insert(at, entry)
+  @items.truncate(@limit)
 }
 
-// Returns an entry for each square that has an uncertain building.
-fn entries_for(parts: [Part], all: [Place]) -> List<Entry> {
-  claim if has_distinct_codes(all) {
-    every entry in result { is_backed(entry, parts, all) }
-  }
+// Takes the parts one at a time, with those of each square next to each other. It holds one square
+// and the shortlist, however large the map is.
+type Survey { shortlist: Shortlist, square: List<Part> }
+  claim is_next_square(@square, @shortlist.parts)
+  claim if @square.is_empty() { @shortlist.parts.is_empty() }
 
-  claim if has_distinct_codes(all) {
-    every part in parts { is_covered(part, result, all) }
-  }
+spec fn Survey.parts(self) -> [Part] { @shortlist.parts + @square }
 
-  claim if has_distinct_codes(all) and is_by_square(parts) {
-    every entry in result { describes(entry, parts_of(entry.square, parts), all) }
-  }
+fn Survey.new(all: [Place], limit: Limit) -> Survey {
+  claim result.parts().is_empty()
+  claim result.shortlist.limit == limit and result.shortlist.contest.districts == all
 
-  contest = Contest(all)
-  by_square(parts).filter_map(square => contest.entry_for(square))
+  Survey { shortlist: Shortlist { contest: Contest(all), limit }, square: [] }
 }
 
-fn most_pressing(take entries: List<Entry>, limit: Limit) -> List<Entry> {
-  claim result.size == min(limit, entries.size)
-  claim is_in_order(result)
-  claim every entry in result { entries.has(entry) }
-  claim every entry in entries {
-    result.has(entry)
-      or (result.size == limit and every shown in result { is_as_pressing(shown, entry) })
+fn Survey.add(edit self, take part: Part) {
+  claim @parts() == (old self).parts() + [part]
+  claim @shortlist.limit == old @shortlist.limit
+  claim @shortlist.contest.districts == old @shortlist.contest.districts
+
+  if @square.first() is some(first) and first.square != part.square {
+    @shortlist.add(@square)
+    @square.clear()
   }
 
-  entries.sort_by(entry => (-entry.impact, -entry.uncertain, entry.square[..]))
-  entries.truncate(limit)
-  entries
+  @square.push(part)
 }
 
-fn prioritize(parts: [Part], all: [Place], limit: Limit) -> Queue {
+fn Survey.finish(take self) -> Queue {
+  spec parts = (old self).parts()
+  spec all = (old @shortlist).contest.districts
+  spec limit = (old @shortlist).limit
   claim result.items.size <= limit and is_in_order(result.items)
 
   claim if has_distinct_codes(all) and is_by_square(parts) {
@@ -202,24 +208,43 @@ fn prioritize(parts: [Part], all: [Place], limit: Limit) -> Queue {
     }
   }
 
-  Queue { items: most_pressing(entries_for(parts, all), limit) }
+  var shortlist = take @shortlist
+  shortlist.add(@square)
+  Queue { items: shortlist.items }
 }
 
 type Limit = Int where 1 <= it <= 500
 data Wanted is http.Query { limit: Limit = 50 }
 data Queue is Json { items: List<Entry> }
 
-// There's no second page, since the order changes with each verdict.
-fn show_queue(_: Analyst, request: http.Request, wanted: Wanted) -> Queue {
-  (parts, all_districts) = db.snapshot(tx => {
-    found = tx.all<Part>("""
-      select square, district, {tally_columns} from {access.buildings()}
-      group by square, district order by square, district
-      """)
-    (found, tx.all<Place>("select * from {districts.totals()}"))
-  })
+// A Part, or a whole district if it has no square.
+data Total is Row { square: Text?, district: Text, tally: Tally }
 
-  request.compute(() => prioritize(parts, all_districts, wanted.limit))
+// There's no second page, since the order changes with each verdict.
+fn show_queue(_: Analyst, wanted: Wanted) -> Queue {
+  // It's one statement, so that the districts, which come first, are from the same moment.
+  totals: sql.Statement<Total> = """
+    select null as square, district, {tally_columns} from {access.buildings()} group by district
+    union all
+    select square, district, {tally_columns} from {access.buildings()} group by square, district
+    order by square nulls first, district
+    """
+
+  var all = List<Place>(), survey: Survey? = none
+  db.each_batch(
+    totals,
+    rows => for row in take rows {
+      Total { square, district, tally } = take row
+      if square is some(code) {
+        if survey is none { survey = Survey(all, wanted.limit) }
+        if edit survey is some(begun) { begun.add(Part { square: code, district, tally }) }
+      } else {
+        all.push(Place { code: district, tally })
+      }
+    },
+  )
+
+  if take survey is some(done) { done.finish() } else { Queue { items: [] } }
 }
 
 // ## What the queue says, in terms of the totals that were read
@@ -298,4 +323,32 @@ spec fn is_in_order(entries: [Entry]) -> Bool {
   every at in 0..entries.size {
     every earlier in 0..at { is_as_pressing(entries[earlier], entries[at]) }
   }
+}
+
+// The parts are all of one square. If everything is sorted, that square is new.
+spec fn is_next_square(square: [Part], before: [Part]) -> Bool {
+  every part in square {
+    part.square == square[0].square
+      and (not is_by_square(before + square)
+        or every earlier in before { earlier.square != part.square })
+  }
+}
+
+// There's an entry for each square that has an uncertain building.
+spec fn are_entries_for(entries: [Entry], parts: [Part], all: [Place]) -> Bool {
+  if not has_distinct_codes(all) { return true }
+  (every entry in entries { is_backed(entry, parts, all) })
+    and (every part in parts { is_covered(part, entries, all) })
+    and (not is_by_square(parts)
+      or every entry in entries { describes(entry, parts_of(entry.square, parts), all) })
+}
+
+spec fn are_most_pressing(items: [Entry], entries: [Entry], limit: Int) -> Bool {
+  items.size == min(limit, entries.size)
+    and is_in_order(items)
+    and (every entry in items { entries.has(entry) })
+    and every entry in entries {
+      items.has(entry)
+        or (items.size == limit and every shown in items { is_as_pressing(shown, entry) })
+    }
 }
