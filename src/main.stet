@@ -8,6 +8,7 @@ import system
 import server/config
 import server/db { Db }
 import server/http
+import server/slots
 import server/tables
 import ./access
 import ./accounts
@@ -33,6 +34,9 @@ claim never uses tables.OfMember.readable_of_members
 // or in batches. Only the districts, and the votes on one building, are read whole.
 claim never uses db.all except [districts.load]
 claim never uses db.Tx.all except [grading.votes_on]
+
+// A read of many buildings may be slow, so it waits its turn before it takes a connection.
+claim before access.buildings() inside slots.run_when_free { true }
 
 fn add_routes(edit router: http.Router<access.Identity>) {
   // Each write sets something to a value, so a client can send it again without a key.
