@@ -30,6 +30,7 @@ SPEC.md is silent on these. Each has the answer that the program gives today.
 7. Validators aren't sent to a square that can't affect the ranking while there's one that can.
 8. Nobody is shown who cast a vote, other than their own.
 9. Once the admin has replaced a token or changed a role, no write is saved under the old one.
+10. One account's reads can't hold up other people's votes, or shut them out of the same report.
 
 ## Other rules
 - A place exists only while it has a building. Any other gets 404, and never a range of 0 to 0.
@@ -44,3 +45,5 @@ SPEC.md is silent on these. Each has the answer that the program gives today.
 - Everyone who's signed in can see who gave a ruling, and when. One that replaces another has its own time.
 - The queue has every square with an uncertain building, up to its limit, even one whose impact is 0.
   Ties go to the square with more uncertain buildings, and then by code.
+- In each copy, three lists of buildings, three totals and three queues are read at once, and two of
+  each at most for one account. A read that has waited 25 s for its turn gets 503.

@@ -117,7 +117,12 @@ Buildings is tables.Shared {
   fixed = ["code"]
 }
 
+// Read these inside turns.in_turn.
 pub fn buildings() -> sql.Rows<Buildings> { Buildings.rows().read_only() }
+
+pub fn one_building(code: Str) -> sql.Rows<Buildings> {
+  Buildings.rows().where("code = {code}").read_only()
+}
 
 pub fn buildings_to_register(_: Admin) -> sql.Writable<Buildings, sql.Everyone> { Buildings.rows() }
 

@@ -9,6 +9,7 @@ import server/owned
 import server/verbs { Verbs }
 import ./access { Admin }
 import ./code { Code }
+import ./turns { in_turn }
 import ./verdict { Verdict }
 
 pub fn add_routes(edit router: http.Router<access.Identity>) {
@@ -78,10 +79,14 @@ fn list_buildings(
   filter: Filter,
   paging: owned.Wanted<500>,
 ) -> Page<Building> {
+  in_turn(:list, () => db.page<Building>(matching(filter), "code", paging.page()))
+}
+
+fn matching(filter: Filter) -> sql.Rows<access.Buildings> {
   var rows = access.buildings()
   if filter.district is some(district) { rows = rows.where("district = {district}") }
   if filter.village is some(village) { rows = rows.where("village = {village}") }
   if filter.square is some(square) { rows = rows.where("square = {square}") }
   if filter.verdict is some(wanted) { rows = rows.where("verdict = {wanted}") }
-  db.page<Building>(rows, "code", paging.page())
+  rows
 }

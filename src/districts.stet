@@ -10,13 +10,14 @@ import ./code { Code }
 import ./places { Place, tally_columns }
 import ./ranking { Rank, is_worse }
 import ./tally { Range, Tally }
+import ./turns { in_turn }
 
 pub fn add_routes(edit router: http.Router<access.Identity>) {
   router.read("GET /districts", list_districts)
   router.read("GET /districts/:district", show_district)
 }
 
-pub fn totals() -> sql.Rows<Place> {
+fn totals() -> sql.Rows<Place> {
   "select district as code, {tally_columns} from {access.buildings()} group by district"
 }
 
@@ -30,7 +31,7 @@ fn load() -> List<Place> {
     every at in 1..result.size { is_listed_before(result[at - 1], result[at]) }
   }
 
-  var districts = db.all<Place>("select * from {totals()}")
+  var districts = in_turn(:totals, () => db.all<Place>("select * from {totals()}"))
   districts.sort_by(place => (-place.tally.range().high, -place.tally.range().low, place.code[..]))
   districts
 }

@@ -99,7 +99,7 @@ fn show_building(caller: SignedIn<access.Identity>, edit tx: Tx, code: Code) -> 
     last votes_on returned votes and identical(result.votes, counts(votes))
   }
 
-  building = error.found(tx.find<Building>(access.buildings(), code))
+  building = error.found(tx.one<Building>("select * from {access.one_building(code)}"))
   votes = votes_on(edit tx, code)
   mine = access.own_votes(caller)
   Evidence {

@@ -3,18 +3,19 @@
 import error
 import json { Json }
 import sql { Row }
-import server/db { Page, Tx }
+import server/db { Page }
 import server/http
 import server/owned
 import server/verbs { Verbs }
 import ./access { Analyst }
 import ./code { Code }
 import ./tally { Range, Tally }
+import ./turns { in_turn }
 
 pub fn add_routes(edit router: http.Router<access.Identity>) {
   router.read("GET /squares", list_squares)
   router.read("GET /squares/:square", show_square)
-  router.query("GET /districts/:district/villages", list_villages)
+  router.read("GET /districts/:district/villages", list_villages)
   router.read("GET /districts/:district/villages/:village", show_village)
 }
 
@@ -77,21 +78,23 @@ fn reports(page: Page<Place>) -> Page<Report> {
 }
 
 fn list_squares(_: Analyst, paging: Paging) -> Page<Report> {
-  reports(db.page<Place>(squares(), "code", paging.page()))
+  reports(in_turn(:totals, () => db.page<Place>(squares(), "code", paging.page())))
 }
 
 fn show_square(_: Analyst, square: Code) -> Report {
-  error.found(db.find<Place>(squares(), square)).report()
+  in_turn(:totals, () => error.found(db.find<Place>(squares(), square))).report()
 }
 
 // An unknown district gets 404, since an empty list could be taken for one with no damage.
-fn list_villages(_: Analyst, edit tx: Tx, district: Code, paging: Paging) -> Page<Report> {
-  _ = error.found(
-    tx.one<Text>("select code from {access.buildings()} where district = {district} limit 1")
-  )
-  reports(tx.page<Place>(villages(district), "code", paging.page()))
+fn list_villages(_: Analyst, district: Code, paging: Paging) -> Page<Report> {
+  reports(in_turn(:totals, () => db.snapshot(tx => {
+    _ = error.found(
+      tx.one<Text>("select code from {access.buildings()} where district = {district} limit 1")
+    )
+    tx.page<Place>(villages(district), "code", paging.page())
+  })))
 }
 
 fn show_village(_: Analyst, district: Code, village: Code) -> Report {
-  error.found(db.find<Place>(villages(district), village)).report()
+  in_turn(:totals, () => error.found(db.find<Place>(villages(district), village))).report()
 }

@@ -10,6 +10,7 @@ import ./access { Analyst }
 import ./impact { Impact }
 import ./places { Place, has_distinct_codes, tally_columns }
 import ./tally { Range, Tally }
+import ./turns { in_turn }
 
 pub fn add_routes(edit router: http.Router<access.Identity>) {
   router.read("GET /queue", show_queue)
@@ -221,7 +222,9 @@ data Queue is Json { items: List<Entry> }
 data Total is Row { square: Text?, district: Text, tally: Tally }
 
 // There's no second page, since the order changes with each verdict.
-fn show_queue(_: Analyst, wanted: Wanted) -> Queue {
+fn show_queue(_: Analyst, wanted: Wanted) -> Queue { in_turn(:queue, () => load(wanted.limit)) }
+
+fn load(limit: Limit) -> Queue {
   // It's one statement, so that the districts, which come first, are from the same moment.
   totals: sql.Statement<Total> = """
     select null as square, district, {tally_columns} from {access.buildings()} group by district
@@ -236,7 +239,7 @@ fn show_queue(_: Analyst, wanted: Wanted) -> Queue {
     rows => for row in take rows {
       Total { square, district, tally } = take row
       if square is some(code) {
-        if survey is none { survey = Survey(all, wanted.limit) }
+        if survey is none { survey = Survey(all, limit) }
         if edit survey is some(begun) { begun.add(Part { square: code, district, tally }) }
       } else {
         all.push(Place { code: district, tally })
