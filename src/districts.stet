@@ -78,6 +78,8 @@ pub data Comparison is Json {
 }
 
 fn show_district(_: Analyst, district: Code) -> Comparison {
+  claim if succeeds { load returned _ }
+
   // A district that was read is never refused, and the reply is about the one that was asked for.
   claim if last load returned all {
     if all.first_where(place => place.code == district) is some(own) {
