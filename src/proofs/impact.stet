@@ -27,7 +27,6 @@ proof fn adds_a_column(held: [Int], ranges: [Range], rows: Int, last: Int) {
 
   if rows > 0 {
     adds_a_column(held, ranges, rows - 1, last)
-    prove pair_score(held, ranges, last, rows - 1) == pair_score(held, ranges, rows - 1, last)
 
     // Just one of a pair's two cells has its score.
     prove cell(held, ranges, last, rows - 1) + cell(held, ranges, rows - 1, last)
