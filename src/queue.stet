@@ -17,7 +17,7 @@ pub fn add_routes(edit router: http.Router<access.Identity>) {
 }
 
 // The buildings that one square has in one district.
-data Part is Row { square: Text, district: Text, tally: Tally }
+data Part { square: Text, district: Text, tally: Tally }
 
 data Entry is Json {
   square: Text,
@@ -252,7 +252,7 @@ fn load(limit: Limit) -> Queue {
 
 // ## What the queue says, in terms of the totals that were read
 
-// This is true of what show_queue reads, which SQL has sorted.
+// This is true of what `load` reads, which SQL has sorted.
 spec fn is_by_square(parts: [Part]) -> Bool {
   every at in 0..parts.size {
     every earlier in 0..at { parts[earlier].square <= parts[at].square }
