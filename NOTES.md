@@ -11,25 +11,9 @@ SPEC.md is silent on these. Each has the answer that the program gives today.
   "obscured" counts as an answer. So one vote is enough until someone disagrees, and one
   "undamaged" against one "obscured" is a dispute. One volunteer can therefore take an unseen
   district to 0 to 0, which also takes it out of the queue. Should a grade need several votes?
-- **Can a vandal's votes be struck out?** No. A new token shuts them out, but their votes still
-  count until others outvote them or rule on each building. Should the admin be able to drop them?
-- **What if validators disagree?** The latest ruling stands. A validator may also rule that a
-  building is obscured, since otherwise nobody could undo a grade that was given to a cloud.
 - **Should the queue keep a building that a validator has ruled obscured?** It does, since that still
   widens the range. So clouded squares can stay at the top, though validators can do no more there
   without new pictures. They could be left out of the queue, and kept in the range.
-- **How does the service know of buildings that nobody has seen?** The admin registers them all
-  beforehand. A range covers only registered buildings, so a district that's half registered looks
-  less damaged than it may be, and another can be declared worse than it. Register all of it before
-  anyone relies on the ranking. Should a district stay unranked until the admin says it's complete?
-- **What does "worse" compare?** The number of destroyed buildings, and not their share.
-- **Which squares "most affect the ranking"?** Those whose uncertain buildings go furthest toward
-  separating the districts whose ranges overlap.
-- **Is the admin trusted with votes?** The admin hands out the tokens, so they can issue a new one
-  for any account and use it to see or change that account's votes, or to rule as a validator. That
-  ends the owner's token, so the owner would notice, but nobody would notice accounts that the admin
-  adds and votes with. Rules 2, 3 and 8 take whoever has an account's token to be its owner. Should
-  volunteers sign in by a secret that the admin never sees?
 
 ## Rules that must always hold
 1. A place that nobody has seen never looks undamaged.
@@ -45,6 +29,13 @@ SPEC.md is silent on these. Each has the answer that the program gives today.
 10. One account's reads can't hold up other people's votes, or shut them out of the same report.
 
 ## Other rules
+- A range covers registered buildings only.
+- "Worse" compares the number of destroyed buildings, and not their share.
+- The squares that "most affect the ranking" are those with the most impact, as README.md scores it.
+- The latest ruling stands, and may be `obscured`.
+- The votes of a volunteer who has been shut out by a new token still count.
+- The admin is trusted with accounts, and so with their votes. Rules 2, 3 and 8 take whoever has an
+  account's token to be its owner.
 - A place exists only while it has a building. Any other gets 404, and never a range of 0 to 0.
 - Ranges that share even one count overlap, so two districts with the same exact count are tied.
 - A building that's split between "minor" and "major" is disputed, and widens the range like any other.
