@@ -1,7 +1,7 @@
 import keys
 import tasks
 import server/scenarios
-import ./scene { admin, batch, column, join, register, with_server }
+import ./scene { admin, batch, column, join, range, register, vote, with_server }
 
 with scenarios, Keys, keys.KeyChecks = scene.fake_keys()
 
@@ -70,5 +70,28 @@ test "two batches of the same buildings can be sent at once" {
     batches = [batch(["b1 d v s", "b2 d v s"]), batch(["b2 d v s", "b1 d v s"])]
     expect tasks.map_index(2, at => admin().post("/buildings", batches[at]).status()) == [200, 200]
     expect column(admin().get("/buildings"), "code") == "b1 b2"
+  })
+}
+
+// Registers two buildings, which volunteers then find undamaged.
+fn survey_gorkha() {
+  register(["1 gorkha barpak s1", "2 gorkha barpak s1"])
+  for voter in [join("ann", :volunteer), join("bob", :volunteer)] {
+    for building in ["1", "2"] { expect vote(voter, building, :undamaged).status() == 200 }
+  }
+}
+
+const rasuwa: [Str] = ["1 rasuwa langtang s9", "2 rasuwa langtang s9", "3 rasuwa langtang s9"]
+
+test "a district that reuses another's codes doesn't take its buildings" {
+  with_server(() => {
+    survey_gorkha()
+    refused = admin().post("/buildings", batch(rasuwa))
+    expect refused.status() == 409 and refused.text_at("code") == "known_code"
+
+    gorkha = admin().get("/districts/gorkha")
+    expect gorkha.int_at("district.buildings") == 2 and range(gorkha, "district.") == "0..0"
+    expect admin().get("/districts/rasuwa").status() == 404
+    expect admin().get("/buildings/3").status() == 404
   })
 }
