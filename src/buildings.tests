@@ -1,6 +1,6 @@
 import keys
 import tasks
-import server/scenarios
+import server/scenarios { Reply }
 import ./scene { admin, batch, column, join, range, register, vote, with_server }
 
 with scenarios, Keys, keys.KeyChecks = scene.fake_keys()
@@ -93,5 +93,108 @@ test "a district that reuses another's codes doesn't take its buildings" {
     expect gorkha.int_at("district.buildings") == 2 and range(gorkha, "district.") == "0..0"
     expect admin().get("/districts/rasuwa").status() == 404
     expect admin().get("/buildings/3").status() == 404
+  })
+}
+
+// ## Any batches, against a model of the register
+
+// A building is sent with the usual place, or with one that differs from that in a single field.
+type Place = usual | district | village | square | latitude | longitude
+type House = h0 | h1 | h2
+
+data Sent { places: [Place?; 3], move: Bool? }
+type Series = List<Sent> where it.size <= 6
+type Register = [Place?; 3]
+
+fn site_at(house: House, place: Place) -> Site {
+  Site {
+    code: house.name,
+    district: if place == :district { "west" } else { "east" },
+    village: if place == :village { "ridge" } else { "bazar" },
+    square: if place == :square { "s2" } else { "s1" },
+    latitude: if place == :latitude { 28.200000000000003 } else { 28.2 },
+    longitude: if place == :longitude { 84.75000000000001 } else { 84.75 },
+  }
+}
+
+fn sites_at(places: Register) -> List<Site> {
+  House.all.filter_map(house => places[Int(house)].map(place => site_at(house, place)))
+}
+
+data Body is Json { buildings: List<Site>, move: Bool? }
+
+fn send(sent: Sent) -> Reply {
+  admin()
+    .post("/buildings", json.encode(Body { buildings: sites_at(sent.places), move: sent.move }))
+}
+
+fn saved_sites() -> List<Site> {
+  json.decode<List<Site>>(admin().get("/buildings").json_at("items"))
+}
+
+// Returns the buildings that the batch would move unasked. It's only saved if there are none.
+fn apply(edit places: Register, sent: Sent) -> List<House> {
+  var after = places, unasked = List<House>()
+  for at, house in House.all {
+    place = sent.places[at] else continue
+    if places[at] is some(known) and known != place and sent.move != true { unasked.push(house) }
+    after[at] = place
+  }
+
+  if unasked.is_empty() { places = after }
+  unasked
+}
+
+fn expect_same_as_model(series: [Sent]) {
+  var places: Register = [none, none, none]
+  for sent in series {
+    (reply, unasked) = (send(sent), apply(edit places, sent))
+    if unasked.is_empty() {
+      expect reply.int_at("registered") == sites_at(sent.places).size
+    } else {
+      expect reply.status() == 409 and reply.text_at("code") == "known_code"
+      named = House.all.filter(house => reply.text_at("error").contains(house.name))
+      expect named is [house] and unasked.has(house)
+    }
+
+    expect saved_sites() == sites_at(places)
+  }
+}
+
+test "a building keeps every part of its place, unless a move is asked for" {
+  (place, move) = (each(Place.all), each([none, some(false), some(true)]))
+  with_server(() => expect_same_as_model([
+    Sent { places: [:usual, :usual, none], move: none },
+    Sent { places: [:usual, place, :usual], move },
+  ]))
+}
+
+test "any series of batches is saved or refused as the model says" (series: Series) {
+  set_time_limit(5m)
+  with_server(() => expect_same_as_model(series))
+}
+
+test "batches that arrive together are saved or refused as if one came first" {
+  set_time_limit(5m)
+  (is_known, move) = (each(false, true), each([none, some(true)]))
+  with_server(() => {
+    start: Register = [none, if is_known { :usual } else { none }, none]
+    expect send(Sent { places: start, move: none }).status() == 200
+    batches = [
+      Sent { places: [:usual, :usual, none], move: none },
+      Sent { places: [none, :district, :district], move },
+    ]
+
+    possible = [[0, 1], [1, 0]].map(order => {
+      var places = copy start, statuses: List<Int> = [200, 200]
+      for at in order {
+        if not apply(edit places, batches[at]).is_empty() { statuses[at] = 409 }
+      }
+
+      (statuses, sites_at(places))
+    })
+
+    statuses = simulate(only: [], () => tasks.map_index(2, at => send(batches[at]).status()))
+    expect possible.has((statuses, saved_sites()))
   })
 }
