@@ -3,10 +3,6 @@
 ## Open questions
 SPEC.md is silent on these. Each has the answer that the program gives today.
 
-- **Is a known code in another district a move, or a mistake?** It's a move, and the building keeps
-  its verdict. So codes have to be unique across the whole map. If two districts both number theirs
-  from 1, the second batch takes the first's buildings without a warning, and a district that nobody
-  has seen can show as 0 to 0. Should a move have to be asked for, and any other repeat be refused?
 - **When do votes settle a building?** When more than half of them give the same answer, and
   "obscured" counts as an answer. So one vote is enough until someone disagrees, and one
   "undamaged" against one "obscured" is a dispute. One volunteer can therefore take an unseen
@@ -27,6 +23,7 @@ SPEC.md is silent on these. Each has the answer that the program gives today.
 8. Nobody is shown who cast a vote, other than their own.
 9. Once the admin has replaced a token or changed a role, no write is saved under the old one.
 10. One account's reads can't hold up other people's votes, or shut them out of the same report.
+11. A building, with its verdict, never passes to another place unless the admin asked for a move.
 
 ## Other rules
 - A range covers registered buildings only.
@@ -40,7 +37,9 @@ SPEC.md is silent on these. Each has the answer that the program gives today.
 - Ranges that share even one count overlap, so two districts with the same exact count are tied.
 - A building that's split between "minor" and "major" is disputed, and widens the range like any other.
 - A village's code only has to be unique in its district. A square may cross any border.
-- A batch of buildings is refused whole if one is invalid or two have the same code.
+- A batch of buildings is refused whole if one is invalid or two have the same code. Without
+  `"move": true`, so is one that gives a known code another place, however slightly it differs.
+- Batches that arrive together are saved or refused as if one came first.
 - A building that's moved keeps its votes and ruling. Buildings and accounts are never deleted.
 - Votes cast under a ruling are kept, and count again if it's lifted. Any validator may lift it.
 - An account's votes and rulings stay when it's given a new role or token. A read that's under way

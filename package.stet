@@ -9,3 +9,6 @@ limits src/main.stet
   only src/access may use server/tables
   only src/grading may use src/access.buildings_to_judge
   nobody may use db.unchecked
+
+  // The only text from a caller that an error may repeat is a building's code.
+  only src/buildings may use error.any_text

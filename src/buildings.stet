@@ -34,10 +34,9 @@ data Site is Json, Row {
 }
 
 type Sites = List<Site> where it.size <= 5000, "can have at most 5000 buildings"
-data Batch is Json { buildings: Sites }
+data Batch is Json { buildings: Sites, move: Bool = false }
 data Registered is Json { registered: Int }
 
-// A building that's registered again is moved, and keeps its verdict.
 fn register_batch(admin: Admin, edit tx: Tx, batch: Batch) -> Registered {
   // Rows are locked in this order, so two batches can't deadlock.
   sites = batch.buildings.sorted_by(site => site.code[..])
@@ -47,11 +46,44 @@ fn register_batch(admin: Admin, edit tx: Tx, batch: Batch) -> Registered {
     }
   }
 
-  Registered {
-    registered: tx.insert_all(access.buildings_to_register(admin), sites, on_conflict: """
-      (code) do update set district = excluded.district, village = excluded.village,
-        square = excluded.square, latitude = excluded.latitude, longitude = excluded.longitude
-      """),
+  if batch.move { add_or_move(admin, edit tx, sites) } else { add_new(admin, edit tx, sites) }
+  Registered { registered: sites.size }
+}
+
+// A building that's moved keeps its verdict.
+fn add_or_move(admin: Admin, edit tx: Tx, sites: [Site]) {
+  _ = tx.insert_all(access.buildings_to_register(admin), sites, on_conflict: """
+    (code) do update set district = excluded.district, village = excluded.village,
+      square = excluded.square, latitude = excluded.latitude, longitude = excluded.longitude
+    """)
+}
+
+// Fails if a known code is sent with another place. The insert comes first because it waits for any
+// batch that's adding the same code, whose building a look beforehand would miss.
+fn add_new(admin: Admin, edit tx: Tx, sites: [Site]) {
+  rows = access.buildings_to_register(admin)
+  if tx.insert_all(rows, sites, on_conflict: "(code) do nothing") == sites.size { return }
+
+  // The `any` keeps Postgres from walking through all of the buildings in order.
+  codes = sites.map(site => site.code)
+  elsewhere = tx.one<Code>("""
+    select code from {rows} join unnest(
+      {codes}::text[], {sites.map(site => site.district)}::text[],
+      {sites.map(site => site.village)}::text[], {sites.map(site => site.square)}::text[],
+      {sites.map(site => site.latitude)}::float8[], {sites.map(site => site.longitude)}::float8[]
+    ) as sent (code, district, village, square, latitude, longitude) using (code)
+    where building.code = any({codes})
+      and (building.district, building.village, building.square, building.latitude, building.longitude)
+        <> (sent.district, sent.village, sent.square, sent.latitude, sent.longitude)
+    order by code limit 1
+    """)
+
+  if elsewhere is some(code) {
+    // A Code has only plain characters, so it's safe in a reply and in the log.
+    fail error.conflict(
+      error.any_text("building {code} is registered at another place, and no move was asked for"),
+      code: "known_code",
+    )
   }
 }
 

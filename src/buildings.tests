@@ -1,7 +1,7 @@
 import keys
 import tasks
 import server/scenarios { Reply }
-import ./scene { admin, batch, column, join, range, register, vote, with_server }
+import ./scene { admin, batch, column, join, range, register, vote, with_move, with_server }
 
 with scenarios, Keys, keys.KeyChecks = scene.fake_keys()
 
@@ -21,11 +21,11 @@ test "new buildings are unseen, and can be listed by place" {
   })
 }
 
-test "a building that's registered again is moved, and not counted twice" {
+test "a building that's moved has all of its new place, and isn't counted twice" {
   with_server(() => {
     register(["b1 gorkha barpak s1"])
     moved = batch(["b1 dhading tipling s2"]).replace("28.2", "-12.5").replace("84.75", "130.25")
-    expect admin().post("/buildings", moved).int_at("registered") == 1
+    expect admin().post("/buildings", with_move(moved)).int_at("registered") == 1
     listed = admin().get("/buildings")
     expect ["district", "village", "square"].map(field => column(listed, field))
       == ["dhading", "tipling", "s2"]
@@ -49,8 +49,8 @@ test "a batch with one bad building registers none" {
 
 test "a building can be anywhere on the globe, and nowhere else" {
   with_server(() => {
-    one = batch(["b1 d v s"])
     for (from, edge) in [("28.2", "90"), ("28.2", "-90"), ("84.75", "180"), ("84.75", "-180")] {
+      one = batch(["b{edge} d v s"])
       expect admin().post("/buildings", one.replace(from, edge)).status() == 200
       expect admin().post("/buildings", one.replace(from, "{edge}.01")).status() == 400
     }
@@ -93,6 +93,46 @@ test "a district that reuses another's codes doesn't take its buildings" {
     expect gorkha.int_at("district.buildings") == 2 and range(gorkha, "district.") == "0..0"
     expect admin().get("/districts/rasuwa").status() == 404
     expect admin().get("/buildings/3").status() == 404
+  })
+}
+
+test "a known building may be sent again unchanged, and is only moved when that's asked for" {
+  with_server(() => {
+    survey_gorkha()
+    register(["1 gorkha barpak s1", "2 gorkha barpak s1", "4 gorkha barpak s1"])
+    expect range(admin().get("/districts/gorkha"), "district.") == "0..1"
+
+    nudged = with_move(batch(["1 gorkha barpak s1"]).replace("28.2", "28.3"), false)
+    expect admin().post("/buildings", nudged).status() == 409
+    expect admin().get("/buildings/1").json_at("building.latitude") == "28.2"
+
+    scene.move(rasuwa)
+    expect column(admin().get("/buildings?district=rasuwa"), "verdict")
+      == "undamaged undamaged unseen"
+    expect range(admin().get("/districts/rasuwa"), "district.") == "0..1"
+    expect column(admin().get("/buildings?district=gorkha"), "code") == "4"
+  })
+}
+
+test "of two districts that are sent at once with the same code, only one is registered" {
+  with_server(() => {
+    districts = ["east", "west"]
+    batches = [batch(["x east v s", "x1 east v s"]), batch(["x west v s", "x2 west v s"])]
+    statuses = tasks.map_index(2, at => admin().post("/buildings", batches[at]).status())
+    expect statuses.sorted() == [200, 409]
+
+    (accepted, refused) = if statuses[0] == 200 { (0, 1) } else { (1, 0) }
+    expect admin().get("/buildings/x").text_at("building.district") == districts[accepted]
+    expect admin().get("/districts/{districts[refused]}").status() == 404
+  })
+}
+
+test "a refusal names the whole of a long code" {
+  with_server(() => {
+    long = "x".repeat(64)
+    register(["a d v s", "{long} d v s"])
+    refused = admin().post("/buildings", batch(["a d v s", "{long} d v other"]))
+    expect refused.text_at("error").contains(long)
   })
 }
 

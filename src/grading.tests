@@ -66,7 +66,7 @@ test "a vote outlasts a change of role and a move, and can still be withdrawn" {
     ann = join("ann", :volunteer)
     _ = vote(ann, "b1", :major)
     set_role("ann", :validator)
-    register(["b1 gorkha laprak s2"])
+    scene.move(["b1 gorkha laprak s2"])
     expect saved_verdict() == "major"
     expect ann.delete("/buildings/b1/vote").text_at("verdict") == "unseen"
   })

@@ -253,7 +253,7 @@ test "the server agrees with a plain model" (seed: u32, steps: Steps) {
         }
         :move(house, spot) => {
           plots[Int(house)].spot = spot
-          register([line(house, spot)])
+          scene.move([line(house, spot)])
         }
         :crash => {
           kill()
@@ -316,7 +316,7 @@ test "a queue that's read while a vote and a move are saved is the queue of one 
 
     replies = simulate(only: [], () => tasks.map_index(4, task => match task {
       0 => vote(ann, "h1", :destroyed)
-      1 => admin().post("/buildings", scene.batch([line(:h0, spots_after[0])]))
+      1 => admin().post("/buildings", scene.with_move(scene.batch([line(:h0, spots_after[0])])))
       else => admin().get("/queue")
     }))
 

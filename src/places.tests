@@ -47,7 +47,7 @@ test "a square may cross a border, and two districts may use one village code" {
 test "a place with no buildings isn't found, and so never looks undamaged" {
   with_server(() => {
     register(["b1 east bazar s1"])
-    register(["b1 west ridge s2"])
+    scene.move(["b1 west ridge s2"])
     for path in ["/squares/s1", "/districts/east/villages", "/districts/west/villages/bazar"] {
       expect admin().get(path).status() == 404
     }

@@ -55,6 +55,15 @@ pub fn register(lines: [Str]) {
   expect admin().post("/buildings", batch(lines)).int_at("registered") == lines.size
 }
 
+// Adds `"move"` to a batch's JSON.
+pub fn with_move(body: Str, move: Bool = true) -> Text {
+  `{"move":` + "{move}," + body.trim_prefix(`{`)
+}
+
+pub fn move(lines: [Str]) {
+  expect admin().post("/buildings", with_move(batch(lines))).int_at("registered") == lines.size
+}
+
 // Returns one field of each item in a reply's list, with spaces between them.
 pub fn column(reply: Reply, field: Str) -> Text {
   List.filled_by(reply.int_at("items.size"), at => reply.text_at("items.{at}.{field}")).join(" ")

@@ -13,8 +13,8 @@ DISTRICTS = int(os.environ.get("DISTRICTS", 80))
 PER_SQUARE = int(os.environ.get("PER_SQUARE", 20))
 
 
-def batch(numbers):
-    return {"buildings": [
+def batch(numbers, move=False):
+    return {"move": move, "buildings": [
         {"code": code(n), "district": code(n * DISTRICTS // BUILDINGS), "village": code(n // 100),
          "square": code(n // PER_SQUARE), "latitude": -28.123456789012, "longitude": -174.123456789012}
         for n in numbers]}
@@ -24,6 +24,15 @@ def register():
     call("POST", "/buildings", batch(range(BATCH + 1)), status=400)
     for first in range(0, BUILDINGS, BATCH):
         call("POST", "/buildings", batch(range(first, min(first + BATCH, BUILDINGS))))
+
+
+def register_again():
+    """The largest batch can be retried, and is refused if even its last building is elsewhere."""
+    again = batch(range(BATCH))
+    assert call("POST", "/buildings", again) == {"registered": BATCH}
+    again["buildings"][-1]["longitude"] += 1e-12
+    refusal = call("POST", "/buildings", again, status=409)
+    assert refusal["code"] == "known_code" and code(BATCH - 1) in refusal["error"], refusal
 
 
 def crowd():
@@ -42,10 +51,10 @@ def crowd():
     def move():
         """Each move ends a district and starts another, and locks the buildings being voted on."""
         for turn in range(20):
-            moved = batch([*range(10), BUILDINGS - 1])
+            moved = batch([*range(10), BUILDINGS - 1], move=True)
             moved["buildings"][-1]["district"] = f"brief{turn}"
             call("POST", "/buildings", moved, copy=turn % 2)
-        call("POST", "/buildings", batch([BUILDINGS - 1]))
+        call("POST", "/buildings", batch([BUILDINGS - 1], move=True))
 
     with ThreadPoolExecutor(len(tokens) + 1) as pool:
         writers = [pool.submit(move)] + [pool.submit(work, n) for n in range(len(tokens))]
@@ -76,7 +85,7 @@ def reports():
 
     # The square that's read last is found, once it has doubled and so matters most.
     last = code((BUILDINGS - 1) // PER_SQUARE)
-    doubled = batch(range(BUILDINGS - 2 * PER_SQUARE, BUILDINGS))
+    doubled = batch(range(BUILDINGS - 2 * PER_SQUARE, BUILDINGS), move=True)
     for building in doubled["buildings"]:
         building["square"] = last
     call("POST", "/buildings", doubled)
@@ -86,5 +95,6 @@ def reports():
 
 with running(copies=2):
     timed(f"registering {BUILDINGS} buildings", register)
+    timed("sending a batch twice more", register_again)
     timed("the crowd", crowd)
     reports()
