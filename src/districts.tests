@@ -1,6 +1,6 @@
 import keys
 import server/scenarios { anonymous }
-import ./scene { admin, column, join, range, register, rule, with_server }
+import ./scene { admin, column, join, range, register, rule, vote, with_server }
 
 with scenarios, Keys, keys.KeyChecks = scene.fake_keys()
 
@@ -35,6 +35,16 @@ test "an unseen district is listed above one that's known to be damaged, if it c
     listed = admin().get("/districts")
     expect column(listed, "code") == "unseen seen" and range(listed, "items.0.") == "0..2"
     expect compared("seen") == `[] [] ["unseen"]`
+  })
+}
+
+test "one volunteer can't clear a district, or take it out of the queue" {
+  with_server(() => {
+    register(["e1 east v s", "e2 east v s"])
+    ann = join("ann", :volunteer)
+    for building in ["e1", "e2"] { expect vote(ann, building, :undamaged).status() == 200 }
+    expect range(admin().get("/districts/east"), "district.") == "0..2"
+    expect column(admin().get("/queue"), "uncertain") == "2"
   })
 }
 
