@@ -29,9 +29,9 @@ pub fn reach(votes: [Answer], ruling: Answer?) -> Verdict {
     }
   }
 
-  // The harm: a building gets a grade that nobody gave it.
+  // The harm: a building gets a grade that nobody gave it, or on one volunteer's word alone.
   claim every answer: Answer {
-    if says(result, answer) { ruling == some(answer) or votes.has(answer) }
+    if says(result, answer) { ruling == some(answer) or votes.count(vote => vote == answer) >= 2 }
   }
 
   if ruling is some(answer) { return answer.verdict() }
