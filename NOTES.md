@@ -3,10 +3,6 @@
 ## Open questions
 SPEC.md is silent on these. Each has the answer that the program gives today.
 
-- **When do votes settle a building?** When more than half of them give the same answer, and
-  "obscured" counts as an answer. So one vote is enough until someone disagrees, and one
-  "undamaged" against one "obscured" is a dispute. One volunteer can therefore take an unseen
-  district to 0 to 0, which also takes it out of the queue. Should a grade need several votes?
 - **Should the queue keep a building that a validator has ruled obscured?** It does, since that still
   widens the range. So clouded squares can stay at the top, though validators can do no more there
   without new pictures. They could be left out of the queue, and kept in the range.
@@ -24,6 +20,8 @@ SPEC.md is silent on these. Each has the answer that the program gives today.
 9. Once the admin has replaced a token or changed a role, no write is saved under the old one.
 10. One account's reads can't hold up other people's votes, or shut them out of the same report.
 11. A building, with its verdict, never passes to another place unless the admin asked for a move.
+12. No building is graded on one volunteer's word alone. It takes a ruling, or at least two
+    volunteers who agree.
 
 ## Other rules
 - A range covers registered buildings only.
@@ -35,6 +33,7 @@ SPEC.md is silent on these. Each has the answer that the program gives today.
   account's token to be its owner.
 - A place exists only while it has a building. Any other gets 404, and never a range of 0 to 0.
 - Ranges that share even one count overlap, so two districts with the same exact count are tied.
+- "Obscured" counts as an answer, so one "undamaged" against one "obscured" is a dispute.
 - A building that's split between "minor" and "major" is disputed, and widens the range like any other.
 - A village's code only has to be unique in its district. A square may cross any border.
 - A batch of buildings is refused whole if one is invalid or two have the same code. Without

@@ -96,9 +96,11 @@ table Write | method: Str | path: Str              | role: Role {
   lift      | "DELETE"    | "/buildings/b1/ruling" | :validator
 }
 
-// Returns a client with the role for this write, who has left something for it to change.
+// Returns a client with the role for this write, who has left something for it to change. Another
+// volunteer has voted already, so that one more vote can settle the building.
 fn ready_for(write: Write) -> TestClient {
   register(["b1 d v s"])
+  expect vote(join("bo", :volunteer), "b1", :undamaged).status() == 200
   ann = join("ann", write.role)
   expect ann.put(write.path, `{"answer":"destroyed"}`).status() == 200
   ann

@@ -58,8 +58,7 @@ pub Migrations is db.Schema {
           ruled_at timestamptz not null)
         """,
     ),
-    // A saved verdict is what every tally counts. This states verdict.reach a second time, so that
-    // no route and no other program can leave one stale.
+    // This one is replaced below.
     db_rules.always(
       "verdict_follows_evidence",
       "building",
@@ -69,6 +68,31 @@ pub Migrations is db.Schema {
           (select answer from vote where vote.building = building.code group by answer
             having 2 * count(*) > (select count(*) from vote cast_vote where cast_vote.building = building.code)),
           case when exists (select 1 from vote where vote.building = building.code)
+            then 'disputed' else 'unseen' end)
+        """,
+    ),
+    // An older build grades a building by one vote, and moves one unasked, so it mustn't start.
+    db_rules.drop("verdict_follows_evidence").block_rollback(),
+    db.step(
+      "one_vote_is_unseen",
+      """
+        update building set verdict = 'unseen'
+        where code in (select building from vote group by building having count(*) = 1)
+          and not exists (select 1 from ruling where ruling.building = building.code)
+        """,
+    ),
+    // A saved verdict is what every tally counts. This states verdict.reach a second time, so that
+    // no route and no other program can leave one stale.
+    db_rules.always(
+      "verdict_follows_enough_evidence",
+      "building",
+      """
+        verdict = coalesce(
+          (select answer from ruling where ruling.building = building.code),
+          (select answer from vote where vote.building = building.code group by answer
+            having count(*) >= 2
+              and 2 * count(*) > (select count(*) from vote cast_vote where cast_vote.building = building.code)),
+          case when (select count(*) from vote where vote.building = building.code) >= 2
             then 'disputed' else 'unseen' end)
         """,
     ),

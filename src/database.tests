@@ -1,8 +1,9 @@
 import keys
 import sql
-import server/scenarios
+import server/scenarios { becomes_true, start }
 import server/test_db
-import ./scene { admin, join, register, rule, vote, with_server }
+import ./main
+import ./scene { admin, column, join, range, register, rule, vote, with_server }
 
 with scenarios, Keys, keys.KeyChecks = scene.fake_keys()
 
@@ -15,16 +16,22 @@ fn is_refused(statement: sql.Statement) -> Bool {
 
 test "the database refuses a second vote, and a verdict that doesn't follow" {
   with_server(() => {
-    register(["b1 d v s", "b2 d v s"])
-    _ = vote(join("ann", :volunteer), "b1", :major)
+    register(["b1 d v s", "b2 d v s", "lone d v s"])
+    (ann, cy) = (join("ann", :volunteer), join("cy", :volunteer))
+    for voter in [ann, cy] { _ = vote(voter, "b1", :major) }
+    _ = vote(ann, "lone", :major)
     _ = join("bo", :volunteer)
     expect is_refused("insert into vote values ('b1', 'ann', 'major')")
-    expect is_refused("insert into vote values ('b1', 'bo', 'minor')")
+    expect is_refused("insert into vote values ('lone', 'bo', 'minor')")
+    expect is_refused("insert into vote values ('lone', 'bo', 'major')")
     expect is_refused("delete from vote")
+    expect is_refused("delete from vote where volunteer = 'cy'")
     expect is_refused("insert into ruling values ('b1', 'minor', 'bo', now())")
     expect is_refused("update building set verdict = 'undamaged' where code = 'b2'")
+    expect is_refused("update building set verdict = 'major' where code = 'lone'")
+    expect is_refused("update building set verdict = 'disputed' where code = 'lone'")
     expect is_refused("update vote set answer = 'minor'")
-    expect is_refused("update vote set building = 'b2'")
+    expect is_refused("update vote set building = 'b2' where building = 'b1'")
     expect is_refused("insert into building values ('b3', 'd', 'v', 's', 0, 0, 'undamaged')")
 
     // This one leaves the verdict true.
@@ -34,5 +41,58 @@ test "the database refuses a second vote, and a verdict that doesn't follow" {
     expect is_refused("update ruling set answer = 'minor'")
     expect is_refused("delete from ruling")
     expect is_refused("update building set verdict = 'major' where code = 'b1'")
+  })
+}
+
+// ## A database from when one vote was enough
+
+const old_steps = 6
+
+// It's one statement, since the verdicts have to be committed with their evidence.
+const old_rows: Sql = """
+  with accounts as (
+    insert into account values ('ann', 'volunteer'), ('bob', 'volunteer'), ('val', 'validator')),
+  buildings as (
+    insert into building values
+      ('p', 'd', 'v', 's', 0, 0, 'undamaged'), ('q', 'd', 'v', 's', 0, 0, 'obscured'),
+      ('r', 'd', 'v', 's', 0, 0, 'destroyed'), ('s', 'd', 'v', 's', 0, 0, 'destroyed'),
+      ('t', 'other', 'v', 's', 0, 0, 'disputed'), ('u', 'other', 'v', 's', 0, 0, 'unseen')),
+  votes as (
+    insert into vote values
+      ('p', 'ann', 'undamaged'), ('q', 'ann', 'obscured'), ('r', 'ann', 'destroyed'),
+      ('r', 'bob', 'destroyed'), ('s', 'ann', 'minor'), ('t', 'ann', 'minor'), ('t', 'bob', 'major'))
+  insert into ruling values ('s', 'destroyed', 'val', now())
+  """
+
+fn with_old_database(scene: fn()) {
+  test_db.run(
+    main.main,
+    Migrations.steps[..old_steps],
+    autostart: false,
+    inserts: [old_rows],
+    scene,
+  )
+}
+
+fn upgrade() {
+  start([])
+  expect becomes_true(1m, () => admin().get("/healthz").end is :status(200))
+}
+
+fn evidence() -> List<List<Text?>> {
+  test_db.rows("select vote::text from vote union all select ruling::text from ruling order by 1")
+}
+
+test "a building that was saved with one vote is unseen once the server starts, and keeps it" {
+  with_old_database(() => {
+    before = evidence()
+    upgrade()
+    expect column(admin().get("/buildings"), "verdict")
+      == "unseen unseen destroyed destroyed disputed unseen"
+    expect range(admin().get("/districts/d"), "district.") == "2..4"
+    expect before.size == 8 and evidence() == before
+
+    expect vote(join("bob", :volunteer), "p", :undamaged).text_at("verdict") == "undamaged"
+    expect range(admin().get("/districts/d"), "district.") == "2..3"
   })
 }

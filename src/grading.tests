@@ -17,16 +17,46 @@ fn saved_verdict() -> Text { admin().get("/buildings/b1").text_at("building.verd
 test "the verdict follows the votes as they're cast and withdrawn" {
   with_building(() => {
     (ann, bo, cy) = (join("ann", :volunteer), join("bo", :volunteer), join("cy", :volunteer))
-    expect vote(ann, "b1", :destroyed).text_at("verdict") == "destroyed"
+    expect vote(ann, "b1", :destroyed).text_at("verdict") == "unseen"
     expect vote(bo, "b1", :obscured).text_at("verdict") == "disputed"
     expect vote(cy, "b1", :obscured).text_at("verdict") == "obscured"
     expect saved_verdict() == "obscured"
 
     expect cy.delete("/buildings/b1/vote").text_at("verdict") == "disputed"
     expect cy.delete("/buildings/b1/vote").text_at("verdict") == "disputed"
-    expect bo.delete("/buildings/b1/vote").text_at("verdict") == "destroyed"
+    expect bo.delete("/buildings/b1/vote").text_at("verdict") == "unseen"
     expect ann.delete("/buildings/b1/vote").text_at("verdict") == "unseen"
     expect saved_verdict() == "unseen"
+  })
+}
+
+// Returns b1's verdict, and the range of its district.
+fn standing() -> Text {
+  "{saved_verdict()} {scene.range(admin().get("/districts/gorkha"), "district.")}"
+}
+
+test "a lone vote is kept and shown, but it takes two votes or a ruling to settle a building" {
+  with_building(() => {
+    (ann, bob, cy) = (join("ann", :volunteer), join("bob", :volunteer), join("cy", :volunteer))
+    _ = vote(ann, "b1", :destroyed)
+    expect standing() == "unseen 0..1"
+    shown = ann.get("/buildings/b1")
+    expect shown.int_at("votes.destroyed") == 1 and shown.text_at("my_vote") == "destroyed"
+
+    _ = vote(bob, "b1", :destroyed)
+    expect standing() == "destroyed 1..1"
+    _ = vote(cy, "b1", :minor)
+    expect standing() == "destroyed 1..1"
+    _ = bob.delete("/buildings/b1/vote")
+    expect standing() == "disputed 0..1"
+    _ = cy.delete("/buildings/b1/vote")
+    expect standing() == "unseen 0..1"
+
+    val = join("val", :validator)
+    _ = rule(val, "b1", :major)
+    expect standing() == "major 0..0"
+    _ = val.delete("/buildings/b1/ruling")
+    expect standing() == "unseen 0..1"
   })
 }
 
@@ -58,13 +88,15 @@ test "only a volunteer votes, with a known answer on a known building" {
     expect vote(ann, "b2", :minor).status() == 404 and ann.get("/buildings/b2").status() == 404
     expect ann.put("/buildings/b1/vote", `{"answer":"disputed"}`).status() == 400
     expect saved_verdict() == "unseen"
+    expect ann.get("/buildings/b1").json_at("votes")
+      == `{"obscured":0,"undamaged":0,"minor":0,"major":0,"destroyed":0}`
   })
 }
 
 test "a vote outlasts a change of role and a move, and can still be withdrawn" {
   with_building(() => {
     ann = join("ann", :volunteer)
-    _ = vote(ann, "b1", :major)
+    for voter in [ann, join("bo", :volunteer)] { _ = vote(voter, "b1", :major) }
     set_role("ann", :validator)
     scene.move(["b1 gorkha laprak s2"])
     expect saved_verdict() == "major"
@@ -92,8 +124,9 @@ test "a vote that's sent again after a lost reply counts once" {
   with_building(() => {
     ann = join("ann", :volunteer)
     _ = simulate(only: [:lost_reply], () => vote(ann, "b1", :destroyed))
-    expect vote(ann, "b1", :destroyed).text_at("verdict") == "destroyed"
+    expect vote(ann, "b1", :destroyed).text_at("verdict") == "unseen"
     expect ann.get("/buildings/b1").int_at("votes.destroyed") == 1
+    expect vote(join("bo", :volunteer), "b1", :destroyed).text_at("verdict") == "destroyed"
   })
 }
 

@@ -35,7 +35,7 @@ data Plot { spot: Spot, votes: [Answer?; 3] = [none, none, none], ruling: Answer
 fn Plot.verdict(self) -> Text {
   if @ruling is some(answer) { return answer.name }
   cast = @votes.filter_map(each_vote => each_vote)
-  if cast.is_empty() { return "unseen" }
+  if cast is [] | [_] { return "unseen" }
   winner = cast.first_where(a => cast.count(b => a == b) > cast.count(b => a != b))
   winner?.name else "disputed"
 }
@@ -210,8 +210,8 @@ fn line(house: House, spot: Spot) -> Text {
   "{house.name} {spot.district.name} {spot.village.name} {spot.square.name}"
 }
 
-// Most houses begin with a vote, or few ranges would ever part. The reports are read before the
-// steps too, so that one which is kept from then would show.
+// Most houses begin with two votes that agree, or few ranges would ever part. The reports are read
+// before the steps too, so that one which is kept from then would show.
 test "the server agrees with a plain model" (seed: u32, steps: Steps) {
   set_time_limit(5m)
   with_server(() => {
@@ -228,8 +228,12 @@ test "the server agrees with a plain model" (seed: u32, steps: Steps) {
       register([line(house, spot)])
       answers: [Answer?; 6] = [none, :obscured, :undamaged, :major, :destroyed, :destroyed]
       first = answers[rng.below(answers.size)]
-      if first is some(answer) { expect vote(voters[0], house.name, answer).status() == 200 }
-      plots.push(Plot { spot, votes: [first, none, none] })
+      votes = [first, if rng.below(6) == 0 { none } else { first }, none]
+      for at, cast in votes {
+        if cast is some(answer) { expect vote(voters[at], house.name, answer).status() == 200 }
+      }
+
+      plots.push(Plot { spot, votes })
     }
 
     expect_same_reports(plots)
@@ -276,16 +280,19 @@ test "whatever fails, a vote is saved with its verdict or not at all" {
     register(["b1 d v s"])
     voters = [join("ann", :volunteer), join("bo", :volunteer)]
     answers = [Answer.destroyed, Answer.minor]
+
+    // Each answer has a vote already, so that either new one would decide the verdict.
+    for answer in answers { _ = vote(join(answer.name, :volunteer), "b1", answer) }
     replies = simulate(() => tasks.map_index(2, at => vote(voters[at], "b1", answers[at])))
 
     shown = admin().get("/buildings/b1")
-    saved = answers.map(answer => shown.int_at("votes.{answer.name}"))
+    saved = answers.map(answer => shown.int_at("votes.{answer.name}") - 1)
     for at in 0..2 {
       if replies[at].end is :status(200) { expect saved[at] == 1 }
     }
 
     expect shown.text_at("building.verdict") == match saved {
-      [0, 0] => "unseen"
+      [0, 0] => "disputed"
       [1, 0] => "destroyed"
       [0, 1] => "minor"
       [1, 1] => "disputed"
@@ -304,12 +311,13 @@ test "a queue that's read while a vote and a move are saved is the queue of one 
     spots_after = [Spot { ..at, district: :north, square: :s3 }, spots[1], spots[2]]
     for number, spot in spots { register([line(House.all[number], spot)]) }
     ann = join("ann", :volunteer)
+    expect vote(join("bo", :volunteer), "h1", :destroyed).status() == 200
 
     var possible = List<Text>()
     for layout in [spots, spots_after] {
       for cast in [none, some(Answer.destroyed)] {
         var plots = layout.map(spot => Plot { spot })
-        plots[1].votes[0] = cast
+        plots[1].votes = [cast, :destroyed, none]
         possible.push(queue_of(plots))
       }
     }

@@ -14,7 +14,7 @@ test "each verdict is counted, and only the uncertain ones widen the range" {
     for at, answer in Answer.all {
       for number in 0..at + 2 {
         register(["{answer.name}{number} d v s"])
-        _ = vote(ann, "{answer.name}{number}", answer)
+        for voter in [ann, bo] { _ = vote(voter, "{answer.name}{number}", answer) }
       }
     }
 
@@ -30,7 +30,7 @@ test "each verdict is counted, and only the uncertain ones widen the range" {
 test "a square may cross a border, and two districts may use one village code" {
   with_server(() => {
     register(["b1 east bazar s1", "b2 east bazar s2", "b3 west bazar s2", "b4 west ridge s2"])
-    _ = vote(join("ann", :volunteer), "b2", :destroyed)
+    for name in ["ann", "bo"] { _ = vote(join(name, :volunteer), "b2", :destroyed) }
     cora = join("cora", :coordinator)
     expect range(cora.get("/squares/s2")) == "1..3"
     expect range(cora.get("/districts/east/villages/bazar")) == "1..2"

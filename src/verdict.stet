@@ -19,23 +19,26 @@ table Answer.verdict(self) -> Verdict {
   :destroyed => :destroyed
 }
 
-// A validator's ruling overrides the votes. Without one, an answer needs more than half of them.
+// A validator's ruling overrides the votes. Without one, there have to be at least two, and an
+// answer needs more than half of them.
 pub fn reach(votes: [Answer], ruling: Answer?) -> Verdict {
   claim if ruling is some(answer) { says(result, answer) }
-  claim (result == :unseen) == (ruling is none and votes.is_empty())
+  claim (result == :unseen) == (ruling is none and votes.size < 2)
   claim every answer: Answer {
-    if ruling is none {
+    if ruling is none and votes.size >= 2 {
       says(result, answer) == (2 * votes.count(vote => vote == answer) > votes.size)
     }
   }
 
   // The harm: a building gets a grade that nobody gave it, or on one volunteer's word alone.
   claim every answer: Answer {
-    if says(result, answer) { ruling == some(answer) or votes.count(vote => vote == answer) >= 2 }
+    if says(result, answer) {
+      ruling == some(answer) or votes.count(vote => vote == answer) >= 2
+    }
   }
 
   if ruling is some(answer) { return answer.verdict() }
-  if votes.is_empty() { return :unseen }
+  if votes.size < 2 { return :unseen }
   for answer in Answer.all {
     if votes.count(vote => vote == answer) > votes.size / 2 { return answer.verdict() }
   }

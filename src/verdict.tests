@@ -1,7 +1,8 @@
-test "a building with no votes is unseen, and one vote settles it" {
+test "a building with fewer than two votes is unseen, and two that agree settle it" {
   expect reach([], none) == :unseen
   answer = each(Answer.all)
-  expect reach([answer], none).name == answer.name
+  expect reach([answer], none) == :unseen
+  expect reach([answer, answer], none).name == answer.name
 }
 
 test "an answer needs more than half of the votes" {
