@@ -71,8 +71,20 @@ pub Migrations is db.Schema {
             then 'disputed' else 'unseen' end)
         """,
     ),
-    // An older build grades a building by one vote, and moves one unasked, so it mustn't start.
-    db_rules.drop("verdict_follows_evidence").block_rollback(),
+    // An older build grades a building by one vote, and moves one unasked, so it mustn't start. If
+    // one that's still serving saved such a grade after the repair, the new rule couldn't be added.
+    db.step(
+      "pause_grading",
+      """
+        create function grading_is_paused() returns trigger language plpgsql
+          as 'begin raise exception ''grading is paused for an upgrade''; end';
+        create trigger paused before insert or update or delete on vote
+          execute function grading_is_paused();
+        create trigger paused before insert or update or delete on ruling
+          execute function grading_is_paused()
+        """,
+    ).block_rollback(),
+    db_rules.drop("verdict_follows_evidence"),
     db.step(
       "one_vote_is_unseen",
       """
@@ -96,5 +108,6 @@ pub Migrations is db.Schema {
             then 'disputed' else 'unseen' end)
         """,
     ),
+    db.step("resume_grading", "drop function grading_is_paused cascade"),
   ]
 }

@@ -64,14 +64,11 @@ const old_rows: Sql = """
   insert into ruling values ('s', 'destroyed', 'val', now())
   """
 
-fn with_old_database(scene: fn()) {
-  test_db.run(
-    main.main,
-    Migrations.steps[..old_steps],
-    autostart: false,
-    inserts: [old_rows],
-    scene,
-  )
+// The old rows are saved, and then the upgrade gets as far as `steps_run`.
+fn with_old_database(steps_run: Int = old_steps, scene: fn()) {
+  all = Migrations.steps
+  steps = all[..old_steps] + [db.step("old_rows", old_rows)] + all[old_steps..steps_run]
+  test_db.run(main.main, steps, autostart: false, scene)
 }
 
 fn upgrade() {
@@ -94,5 +91,26 @@ test "a building that was saved with one vote is unseen once the server starts, 
 
     expect vote(join("bob", :volunteer), "p", :undamaged).text_at("verdict") == "undamaged"
     expect range(admin().get("/districts/d"), "district.") == "2..3"
+  })
+}
+
+test "the upgrade finishes, whenever a copy of the older build saves a grade from one vote" {
+  with_old_database(each(old_steps..=Migrations.steps.size), () => {
+    // It casts a first vote, withdraws a second one, and lifts a ruling.
+    _ = is_refused("""
+      with voted as (insert into vote values ('u', 'ann', 'minor'))
+      update building set verdict = 'minor' where code = 'u'
+      """)
+    has_second_vote = is_refused("delete from vote where building = 'r' and volunteer = 'bob'")
+    has_ruling = is_refused("""
+      with lifted as (delete from ruling where building = 's')
+      update building set verdict = 'minor' where code = 's'
+      """)
+
+    upgrade()
+    r = if has_second_vote { "destroyed" } else { "unseen" }
+    s = if has_ruling { "destroyed" } else { "unseen" }
+    expect column(admin().get("/buildings"), "verdict") == "unseen unseen {r} {s} disputed unseen"
+    expect vote(join("bob", :volunteer), "p", :undamaged).text_at("verdict") == "undamaged"
   })
 }
