@@ -1,6 +1,6 @@
 import keys
-import server/scenarios { anonymous }
-import ./scene { admin, column, join, register, rule, with_server }
+import server/scenarios { TestClient, anonymous }
+import ./scene { admin, column, join, range, register, rule, vote, with_server }
 
 with scenarios, Keys, keys.KeyChecks = scene.fake_keys()
 
@@ -71,5 +71,49 @@ test "the queue is for validators and coordinators" {
     expect clients.map(client => client.get("/queue").status()) == [401, 403, 200]
     expect admin().get("/queue").json_at("items") == "[]"
     expect admin().get("/queue?limit=0").status() == 400
+  })
+}
+
+// Returns each square in the queue, with its impact and its number of uncertain buildings.
+fn listed() -> List<Text> {
+  queue = admin().get("/queue")
+  List.filled_by(queue.int_at("items.size"), at => {
+    ["square", "impact", "uncertain"].map(field => queue.text_at("items.{at}.{field}")).join(" ")
+  })
+}
+
+fn rule_obscured(val: TestClient, buildings: [Str]) {
+  for building in buildings { expect rule(val, building, :obscured).status() == 200 }
+}
+
+test "a building that's ruled obscured leaves the queue, and still widens its ranges" {
+  with_server(() => {
+    register(["a1 a v cloud", "a2 a v cloud", "a3 a v cloud", "b1 b v clear"])
+    for voter in [join("ann", :volunteer), join("bob", :volunteer)] {
+      for building in ["a1", "a2", "a3"] { _ = vote(voter, building, :obscured) }
+    }
+
+    expect listed() == ["cloud 1.000000 3", "clear 0.500000 1"]
+    val = join("val", :validator)
+    rule_obscured(val, ["a1", "a2"])
+    expect listed() == ["clear 0.500000 1", "cloud 0.500000 1"]
+
+    rule_obscured(val, ["a3"])
+    expect listed() == ["clear 0.500000 1"]
+    expect range(val.get("/districts/a"), "district.") == "0..3"
+    for path in ["/squares/cloud", "/districts/a/villages/v"] {
+      expect range(val.get(path)) == "0..3"
+    }
+
+    _ = val.delete("/buildings/a3/ruling")
+    expect listed() == ["clear 0.500000 1", "cloud 0.500000 1"]
+
+    // On a border, it doesn't count toward the square's districts either.
+    register(["a4 a v edge", "b2 b v edge"])
+    rule_obscured(val, ["a4"])
+    expect range(val.get("/districts/a"), "district.") == "0..4"
+    expect range(val.get("/districts/b"), "district.") == "0..2"
+    expect listed() == ["clear 0.333334 1", "cloud 0.333334 1", "edge 0.333334 1"]
+    expect val.get("/queue").json_at("items.2.districts") == `["b"]`
   })
 }
