@@ -42,6 +42,9 @@ fn Plot.verdict(self) -> Text {
 
 fn Plot.is_open(self) -> Bool { @verdict() is "unseen" | "obscured" | "disputed" }
 
+// Whether a validator could still do something about it.
+fn Plot.needs_a_validator(self) -> Bool { @is_open() and @ruling != :obscured }
+
 data Bounds is Json { low: Int, high: Int }
 
 fn bounds(plots: [Plot]) -> Bounds {
@@ -69,7 +72,7 @@ fn impact_of(plots: [Plot], square: Square) -> Int {
       var needed = 0
       while in_a.low + needed <= in_b.high and in_b.low + needed <= in_a.high { needed += 1 }
       held = (inside(plots, a) + inside(plots, b)).count(
-        plot => plot.is_open() and plot.spot.square == square
+        plot => plot.needs_a_validator() and plot.spot.square == square
       )
       if needed > 0 { total += (min(held, needed) * 1_000_000).ceil_div(needed) }
     }
@@ -169,7 +172,7 @@ data Pressing is Json { square: Text, impact: Score, uncertain: Int, districts: 
 
 fn queue_of(plots: [Plot]) -> Text {
   squares = Square.all.map(square => {
-    open = plots.filter(plot => plot.spot.square == square and plot.is_open())
+    open = plots.filter(plot => plot.spot.square == square and plot.needs_a_validator())
     Pressing {
       square: square.name,
       impact: Score.units(impact_of(plots, square)),
@@ -210,8 +213,9 @@ fn line(house: House, spot: Spot) -> Text {
   "{house.name} {spot.district.name} {spot.village.name} {spot.square.name}"
 }
 
-// Most houses begin with two votes that agree, or few ranges would ever part. The reports are read
-// before the steps too, so that one which is kept from then would show.
+// Most houses begin with two votes that agree, or few ranges would ever part, and some with a
+// ruling. The reports are read before the steps too, so that one which is kept from then would
+// show.
 test "the server agrees with a plain model" (seed: u32, steps: Steps) {
   set_time_limit(5m)
   with_server(() => {
@@ -233,7 +237,10 @@ test "the server agrees with a plain model" (seed: u32, steps: Steps) {
         if cast is some(answer) { expect vote(voters[at], house.name, answer).status() == 200 }
       }
 
-      plots.push(Plot { spot, votes })
+      rulings: [Answer?; 8] = [none, none, none, none, none, :obscured, :obscured, :destroyed]
+      ruling = rulings[rng.below(rulings.size)]
+      if ruling is some(answer) { expect rule(val, house.name, answer).status() == 200 }
+      plots.push(Plot { spot, votes, ruling })
     }
 
     expect_same_reports(plots)
@@ -267,6 +274,7 @@ test "the server agrees with a plain model" (seed: u32, steps: Steps) {
 
       expect scene.column(val.get("/buildings"), "verdict")
         == plots.map(plot => plot.verdict()).join(" ")
+      expect val.get("/queue").json_at("items") == queue_of(plots)
     }
 
     expect_same_reports(plots)
