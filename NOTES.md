@@ -1,11 +1,7 @@
 # Notes
 
 ## Open questions
-SPEC.md is silent on these. Each has the answer that the program gives today.
-
-- **Should the queue keep a building that a validator has ruled obscured?** It does, since that still
-  widens the range. So clouded squares can stay at the top, though validators can do no more there
-  without new pictures. They could be left out of the queue, and kept in the range.
+None.
 
 ## Rules that must always hold
 1. A place that nobody has seen never looks undamaged.
@@ -15,13 +11,16 @@ SPEC.md is silent on these. Each has the answer that the program gives today.
    at once.
 5. Unseen, obscured and disputed buildings widen a range by exactly their number.
 6. One district is declared worse than another only when their ranges don't overlap.
-7. Validators aren't sent to a square that can't affect the ranking while there's one that can.
+7. Validators aren't sent to a square that can't affect the ranking while there's one that can. A
+   building that's ruled obscured doesn't make its square one that can.
 8. Nobody is shown who cast a vote, other than their own.
 9. Once the admin has replaced a token or changed a role, no write is saved under the old one.
 10. One account's reads can't hold up other people's votes, or shut them out of the same report.
 11. A building, with its verdict, never passes to another place unless the admin asked for a move.
 12. No building is graded on one volunteer's word alone. It takes a ruling, or at least two
     volunteers who agree.
+13. Validators are never sent to a square whose only uncertain buildings have been ruled obscured,
+    and each such building still widens the range of its square, village and district.
 
 ## Other rules
 - A range covers registered buildings only.
@@ -44,7 +43,7 @@ SPEC.md is silent on these. Each has the answer that the program gives today.
 - An account's votes and rulings stay when it's given a new role or token. A read that's under way
   may still be answered.
 - Everyone who's signed in can see who gave a ruling, and when. One that replaces another has its own time.
-- The queue has every square with an uncertain building, up to its limit, even one whose impact is 0.
-  Ties go to the square with more uncertain buildings, and then by code.
+- The queue has every square with an uncertain building that isn't ruled obscured, up to its limit,
+  even one whose impact is 0. Ties go to the square with more such buildings, and then by code.
 - In each copy, three lists of buildings, three totals and three queues are read at once, and two of
   each at most for one account. A read that has waited 25 s for its turn gets 503.

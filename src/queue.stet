@@ -16,7 +16,7 @@ pub fn add_routes(edit router: http.Router<access.Identity>) {
   router.read("GET /queue", show_queue)
 }
 
-// The buildings that one square has in one district.
+// The buildings that one square has in one district, apart from any that are ruled obscured.
 data Part { square: Text, district: Text, tally: Tally }
 
 data Entry is Json {
@@ -83,7 +83,7 @@ fn Contest.impact_of(self, open: [Part]) -> Impact {
   impact.of_square(uncertain, @ranges)
 }
 
-// Returns none if all of the square's buildings are settled.
+// Returns none if no part has an uncertain building.
 fn Contest.entry_for(self, square: [Part]) -> Entry? {
   claim (result is not none) == any part in square { part.is_open() }
   claim if result is some(entry) {
@@ -225,11 +225,16 @@ data Total is Row { square: Text?, district: Text, tally: Tally }
 fn show_queue(_: Analyst, wanted: Wanted) -> Queue { in_turn(:queue, () => load(wanted.limit)) }
 
 fn load(limit: Limit) -> Queue {
-  // It's one statement, so that the districts, which come first, are from the same moment.
+  // It's one statement, so that the districts, which come first, are from the same moment. A
+  // building that's ruled obscured widens its district's range, but validators can do no more in
+  // its square.
   totals: sql.Statement<Total> = """
     select null as square, district, {tally_columns} from {access.buildings()} group by district
     union all
-    select square, district, {tally_columns} from {access.buildings()} group by square, district
+    select square, district, {tally_columns} from {access.buildings()}
+    where not exists (
+      select 1 from {access.rulings()} where ruling.building = building.code and answer = 'obscured')
+    group by square, district
     order by square nulls first, district
     """
 

@@ -43,7 +43,7 @@ test "a square names only the districts where it still has an uncertain building
     register(["e1 east v border", "h1 hill v border", "w1 west v border"])
     val = join("val", :validator)
     _ = rule(val, "e1", :minor)
-    _ = rule(val, "h1", :obscured)
+    for name in ["ann", "bob"] { _ = vote(join(name, :volunteer), "h1", :obscured) }
     expect val.get("/queue").json_at("items.0.districts") == `["hill","west"]`
 
     _ = rule(val, "w1", :destroyed)
@@ -115,5 +115,13 @@ test "a building that's ruled obscured leaves the queue, and still widens its ra
     expect range(val.get("/districts/b"), "district.") == "0..2"
     expect listed() == ["clear 0.333334 1", "cloud 0.333334 1", "edge 0.333334 1"]
     expect val.get("/queue").json_at("items.2.districts") == `["b"]`
+  })
+}
+
+test "the queue is empty if every uncertain building is ruled obscured" {
+  with_server(() => {
+    register(["a1 a v cloud", "b1 b v cloud"])
+    rule_obscured(join("val", :validator), ["a1", "b1"])
+    expect listed().is_empty()
   })
 }
