@@ -5,7 +5,8 @@ None.
 
 ## Rules that must always hold
 1. A place that nobody has seen never looks undamaged.
-2. Each volunteer has one vote per building, and nobody else can cast or change it.
+2. Each volunteer has one vote per building, and nobody else can cast or change it. Only a new
+   picture lets someone else end it.
 3. A validator's grade overrides the votes, and only a validator can give one.
 4. A building's verdict always follows from its current votes and ruling, however many people act
    at once.
@@ -21,6 +22,13 @@ None.
     volunteers who agree.
 13. Validators are never sent to a square whose only uncertain buildings have been ruled obscured,
     and each such building still widens the range of its square, village and district.
+14. Once an aftershock's picture has reached a building, it's never undamaged, minor or major on a
+    vote or ruling from before that picture, however requests overlap.
+15. Recording a picture never narrows a range, or changes its low end.
+16. A picture is recorded once, for all of its squares or for none.
+17. A vote or a ruling is only saved if it names the building's picture. One that a picture has set
+    aside never counts again.
+18. An entry in a building's `earlier` never changes.
 
 ## Other rules
 - A range covers registered buildings only.
@@ -37,13 +45,20 @@ None.
 - A village's code only has to be unique in its district. A square may cross any border.
 - A batch of buildings is refused whole if one is invalid or two have the same code. Without
   `"move": true`, so is one that gives a known code another place, however slightly it differs.
-- Batches that arrive together are saved or refused as if one came first.
-- A building that's moved keeps its votes and ruling. Buildings and accounts are never deleted.
-- Votes cast under a ruling are kept, and count again if it's lifted. Any validator may lift it.
+- Batches and pictures that arrive together are saved or refused as if one came first.
+- A building that's moved keeps its picture, votes and ruling. Buildings and accounts are never deleted.
+- A square's latest picture is the one that was recorded last. A new building takes it even if the
+  square has been empty in between.
+- A picture is refused for its form (400) before its code (409), and for that before its squares (404).
+  So one that's sent again gets its first reply even if a square has since been emptied.
+- A `picture` that's null or isn't a code gets 400. One that was never recorded is stale like any other.
+- Votes cast under a ruling are kept, and count again if it's lifted, unless a picture has set them
+  aside. Any validator may lift it.
 - An account's votes and rulings stay when it's given a new role or token. A read that's under way
   may still be answered.
 - Everyone who's signed in can see who gave a ruling, and when. One that replaces another has its own time.
 - The queue has every square with an uncertain building that isn't ruled obscured, up to its limit,
   even one whose impact is 0. Ties go to the square with more such buildings, and then by code.
 - In each copy, three lists of buildings, three totals and three queues are read at once, and two of
-  each at most for one account. A read that has waited 25 s for its turn gets 503.
+  each at most for one account. The retakes count as a queue. A read that has waited 25 s for its turn
+  gets 503.
