@@ -64,7 +64,7 @@ fn districts_of(plots: [Plot]) -> List<District> {
 
 // In millionths. It finds what a pair needs by counting the values that their ranges would have to
 // give up.
-fn impact_of(plots: [Plot], square: Square) -> Int {
+fn impact_of(plots: [Plot], square: Square, counts: fn(Plot) -> Bool) -> Int {
   var total = 0
   for at, a in districts_of(plots) {
     for b in districts_of(plots)[..at] {
@@ -72,7 +72,7 @@ fn impact_of(plots: [Plot], square: Square) -> Int {
       var needed = 0
       while in_a.low + needed <= in_b.high and in_b.low + needed <= in_a.high { needed += 1 }
       held = (inside(plots, a) + inside(plots, b)).count(
-        plot => plot.needs_a_validator() and plot.spot.square == square
+        plot => counts(plot) and plot.spot.square == square
       )
       if needed > 0 { total += (min(held, needed) * 1_000_000).ceil_div(needed) }
     }
@@ -170,12 +170,12 @@ fn expect_same_districts(plots: [Plot]) {
 
 data Pressing is Json { square: Text, impact: Score, uncertain: Int, districts: List<Text> }
 
-fn queue_of(plots: [Plot]) -> Text {
+fn most_pressing(plots: [Plot], counts: fn(Plot) -> Bool) -> Text {
   squares = Square.all.map(square => {
-    open = plots.filter(plot => plot.spot.square == square and plot.needs_a_validator())
+    open = plots.filter(plot => plot.spot.square == square and counts(plot))
     Pressing {
       square: square.name,
-      impact: Score.units(impact_of(plots, square)),
+      impact: Score.units(impact_of(plots, square, counts)),
       uncertain: open.size,
       districts: districts_of(open).map(district => Text(district.name)),
     }
@@ -185,10 +185,18 @@ fn queue_of(plots: [Plot]) -> Text {
   json.encode(waiting.sorted_by(square => (-square.impact, -square.uncertain)))
 }
 
+fn queue_of(plots: [Plot]) -> Text { most_pressing(plots, plot => plot.needs_a_validator()) }
+
+fn expect_same_queues(client: TestClient, plots: [Plot]) {
+  expect client.get("/queue").json_at("items") == queue_of(plots)
+  expect client.get("/retakes").json_at("items")
+    == most_pressing(plots, plot => plot.verdict() == "obscured")
+}
+
 fn expect_same_reports(plots: [Plot]) {
   expect_same_places(plots)
   expect_same_districts(plots)
-  expect admin().get("/queue").json_at("items") == queue_of(plots)
+  expect_same_queues(admin(), plots)
 }
 
 fn expect_same_evidence(voters: [TestClient], house: House, plot: Plot) {
@@ -274,7 +282,7 @@ test "the server agrees with a plain model" (seed: u32, steps: Steps) {
 
       expect scene.column(val.get("/buildings"), "verdict")
         == plots.map(plot => plot.verdict()).join(" ")
-      expect val.get("/queue").json_at("items") == queue_of(plots)
+      expect_same_queues(val, plots)
     }
 
     expect_same_reports(plots)

@@ -1,4 +1,5 @@
-// Gives validators the squares whose uncertain buildings matter most to the ranking.
+// Lists the squares whose uncertain buildings matter most to the ranking: a queue for validators,
+// and the retakes, where a new picture would help.
 part proofs/queue
 
 import json { Json }
@@ -14,9 +15,10 @@ import ./turns { in_turn }
 
 pub fn add_routes(edit router: http.Router<access.Identity>) {
   router.read("GET /queue", show_queue)
+  router.read("GET /retakes", show_retakes)
 }
 
-// The buildings that one square has in one district, apart from any that are ruled obscured.
+// The buildings that one square has in one district, of those that count for this list.
 data Part { square: Text, district: Text, tally: Tally }
 
 data Entry is Json {
@@ -222,18 +224,27 @@ data Queue is Json { items: List<Entry> }
 data Total is Row { square: Text?, district: Text, tally: Tally }
 
 // There's no second page, since the order changes with each verdict.
-fn show_queue(_: Analyst, wanted: Wanted) -> Queue { in_turn(:queue, () => load(wanted.limit)) }
+fn show_queue(_: Analyst, wanted: Wanted) -> Queue {
+  // Validators can do no more for a building that's ruled obscured.
+  counted: sql.Where<access.Buildings> = """
+    not exists (
+      select 1 from {access.rulings()} where ruling.building = building.code and answer = 'obscured')
+    """
 
-fn load(limit: Limit) -> Queue {
-  // It's one statement, so that the districts, which come first, are from the same moment. A
-  // building that's ruled obscured widens its district's range, but validators can do no more in
-  // its square.
+  in_turn(:queue, () => load(counted, wanted.limit))
+}
+
+fn show_retakes(_: Analyst, wanted: Wanted) -> Queue {
+  in_turn(:queue, () => load("verdict = 'obscured'", wanted.limit))
+}
+
+// A square only has the buildings that are `counted`, while a district's range has all of its own.
+fn load(counted: sql.Where<access.Buildings>, limit: Limit) -> Queue {
+  // It's one statement, so that the districts, which come first, are from the same moment.
   totals: sql.Statement<Total> = """
     select null as square, district, {tally_columns} from {access.buildings()} group by district
     union all
-    select square, district, {tally_columns} from {access.buildings()}
-    where not exists (
-      select 1 from {access.rulings()} where ruling.building = building.code and answer = 'obscured')
+    select square, district, {tally_columns} from {access.buildings().where(counted)}
     group by square, district
     order by square nulls first, district
     """

@@ -1,6 +1,6 @@
 import keys
 import server/scenarios { TestClient, anonymous }
-import ./scene { admin, column, join, range, register, rule, vote, with_server }
+import ./scene { admin, column, join, listed, range, register, rule, vote, with_server }
 
 with scenarios, Keys, keys.KeyChecks = scene.fake_keys()
 
@@ -65,20 +65,13 @@ test "the queue has 50 squares unless it's asked for up to 500, and keeps the mo
   })
 }
 
-test "the queue is for validators and coordinators" {
+test "the queue and the retakes are for validators and coordinators" {
+  path = each("/queue", "/retakes")
   with_server(() => {
     clients = [anonymous(), join("ann", :volunteer), join("cora", :coordinator)]
-    expect clients.map(client => client.get("/queue").status()) == [401, 403, 200]
-    expect admin().get("/queue").json_at("items") == "[]"
-    expect admin().get("/queue?limit=0").status() == 400
-  })
-}
-
-// Returns each square in the queue, with its impact and its number of uncertain buildings.
-fn listed() -> List<Text> {
-  queue = admin().get("/queue")
-  List.filled_by(queue.int_at("items.size"), at => {
-    ["square", "impact", "uncertain"].map(field => queue.text_at("items.{at}.{field}")).join(" ")
+    expect clients.map(client => client.get(path).status()) == [401, 403, 200]
+    expect admin().get(path).json_at("items") == "[]"
+    for limit in [0, 501] { expect admin().get("{path}?limit={limit}").status() == 400 }
   })
 }
 
@@ -123,5 +116,23 @@ test "the queue is empty if every uncertain building is ruled obscured" {
     register(["a1 a v cloud", "b1 b v cloud"])
     rule_obscured(join("val", :validator), ["a1", "b1"])
     expect listed().is_empty()
+  })
+}
+
+test "the retakes count just the obscured buildings, against the districts' whole ranges" {
+  with_server(() => {
+    register(["voted a v cloud", "ruled a v cloud", "split a v cloud", "b1 b v cloud"])
+    register(["overruled b v clear", "b2 b v edge", "b3 b v clear"])
+    (ann, bob, val) = (join("ann", :volunteer), join("bob", :volunteer), join("val", :validator))
+    for building in ["voted", "overruled", "split", "b1"] { _ = vote(ann, building, :obscured) }
+    for building in ["voted", "overruled"] { _ = vote(bob, building, :obscured) }
+    _ = vote(bob, "split", :minor)
+    _ = rule(val, "overruled", :minor)
+    rule_obscured(val, ["ruled", "b2"])
+
+    // Each district is 0 to 3, so it takes four buildings to part them.
+    expect listed("/retakes") == ["cloud 0.500000 2", "edge 0.250000 1"]
+    expect val.get("/retakes").json_at("items.0.districts") == `["a"]`
+    expect listed("/retakes?limit=1") == ["cloud 0.500000 2"]
   })
 }

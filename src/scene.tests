@@ -83,3 +83,11 @@ pub fn rule(client: TestClient, building: Str, answer: Answer) -> Reply {
 pub fn range(reply: Reply, path: Str = "") -> Text {
   "{reply.int_at("{path}destroyed.low")}..{reply.int_at("{path}destroyed.high")}"
 }
+
+// Returns each square in the queue or the retakes, with its impact and its `uncertain`.
+pub fn listed(path: Str = "/queue") -> List<Text> {
+  queue = admin().get(path)
+  List.filled_by(queue.int_at("items.size"), at => {
+    ["square", "impact", "uncertain"].map(field => queue.text_at("items.{at}.{field}")).join(" ")
+  })
+}

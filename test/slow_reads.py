@@ -58,6 +58,6 @@ with running(copies=1):
         {"code": "b", "district": "d", "village": "v", "square": "s", "latitude": 0, "longitude": 0}]})
     flood("/buildings?verdict=disputed", join("ann", "volunteer"))
     val = join("val", "validator")
-    for path in ["/queue", "/districts", "/districts/d", "/districts/d/villages", "/districts/d/villages/v",
-                 "/squares", "/squares/s"]:
+    for path in ["/queue", "/retakes", "/districts", "/districts/d", "/districts/d/villages",
+                 "/districts/d/villages/v", "/squares", "/squares/s"]:
         flood(path, val)
