@@ -87,6 +87,9 @@ fn add_new(admin: Admin, edit tx: Tx, sites: [Site]) {
   }
 }
 
+// What a building is graded from until a recorded picture reaches it.
+pub const first_picture: Code = "first"
+
 pub data Building is Json {
   code: Code,
   district: Code,
@@ -95,6 +98,7 @@ pub data Building is Json {
   latitude: Latitude,
   longitude: Longitude,
   verdict: Verdict,
+  picture: Code,
 }
 
 pub Building is Row { keyed_by = ["code"] }

@@ -109,5 +109,10 @@ pub Migrations is db.Schema {
         """,
     ),
     db.step("resume_grading", "drop function grading_is_paused cascade"),
+    // An older build would take a vote or a ruling from any picture, so it mustn't start.
+    db.step(
+      "add_building_picture",
+      "alter table building add column picture text not null default 'first'",
+    ).block_rollback(),
   ]
 }

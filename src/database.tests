@@ -87,6 +87,7 @@ test "a building that was saved with one vote is unseen once the server starts, 
     expect column(admin().get("/buildings"), "verdict")
       == "unseen unseen destroyed destroyed disputed unseen"
     expect range(admin().get("/districts/d"), "district.") == "2..4"
+    expect column(admin().get("/buildings"), "picture") == "first first first first first first"
     expect before.size == 8 and evidence() == before
 
     expect vote(join("bob", :volunteer), "p", :undamaged).text_at("verdict") == "undamaged"

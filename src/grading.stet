@@ -6,7 +6,7 @@ import server/db { Tx }
 import server/http { SignedIn }
 import server/verbs { Verbs }
 import ./access { Validator, Volunteer, Writer }
-import ./buildings { Building }
+import ./buildings { Building, first_picture }
 import ./code { Code }
 import ./verdict { Answer, Verdict }
 
@@ -18,11 +18,11 @@ pub fn add_routes(edit router: http.Router<access.Identity>) {
   router.change("DELETE /buildings/:code/ruling", lift_ruling)
 }
 
-data Submission is Json { answer: Answer }
+data Submission is Json { answer: Answer, picture: Code = first_picture }
 data Outcome is Json { verdict: Verdict }
 
 fn cast_vote(volunteer: Volunteer, edit tx: Tx, code: Code, sent: Submission) -> Outcome {
-  reconsider(edit tx, code, same => {
+  reconsider(edit tx, code, sent.picture, same => {
     same.execute("""
       insert into {access.votes_to_cast(volunteer.writer)} (building, answer)
       values ({code}, {sent.answer})
@@ -33,14 +33,14 @@ fn cast_vote(volunteer: Volunteer, edit tx: Tx, code: Code, sent: Submission) ->
 
 // Anyone may withdraw their own, since a volunteer may have been given another role since.
 fn withdraw_vote(writer: Writer, edit tx: Tx, code: Code) -> Outcome {
-  reconsider(edit tx, code, same => {
+  reconsider(edit tx, code, none, same => {
     same.execute("delete from {access.votes_to_cast(writer)} where building = {code}")
   })
 }
 
 // A building has one ruling, so this replaces any other validator's.
 fn give_ruling(validator: Validator, edit tx: Tx, code: Code, sent: Submission) -> Outcome {
-  reconsider(edit tx, code, same => {
+  reconsider(edit tx, code, sent.picture, same => {
     same.execute("""
       insert into {access.rulings_to_give(validator)} (building, answer, validator, ruled_at)
       values ({code}, {sent.answer}, {validator.name}, now())
@@ -51,14 +51,20 @@ fn give_ruling(validator: Validator, edit tx: Tx, code: Code, sent: Submission) 
 }
 
 fn lift_ruling(validator: Validator, edit tx: Tx, code: Code) -> Outcome {
-  reconsider(edit tx, code, same => {
+  reconsider(edit tx, code, none, same => {
     same.execute("delete from {access.rulings_to_give(validator)} where building = {code}")
   })
 }
 
 // Makes a change to a building's evidence, and saves the verdict that follows. The building is
 // locked first, so that those who grade it take turns, and each sees what the last one saved.
-fn reconsider(edit tx: Tx, code: Code, change: fn(edit Tx) fails error.Error) -> Outcome {
+// `made_from` is the picture behind a new vote or ruling, and is none when one is taken away.
+fn reconsider(
+  edit tx: Tx,
+  code: Code,
+  made_from: Code?,
+  change: fn(edit Tx) fails error.Error,
+) -> Outcome {
   // The evidence is read under a lock, and the verdict that's returned follows from it.
   claim before votes_on(_, asked) { asked == code and holds_a_lock() }
   claim before ruling_on(_, asked) { asked == code and holds_a_lock() }
@@ -68,8 +74,18 @@ fn reconsider(edit tx: Tx, code: Code, change: fn(edit Tx) fails error.Error) ->
       and result.verdict == verdict.reach(votes, ruling?.answer)
   }
 
+  // The harm: a building is graded from a picture other than the one that it had when it was
+  // locked.
+  claim if succeeds and made_from is some(picture) {
+    last Tx.find_for_update<Building> returned found and found?.picture == some(picture)
+  }
+
   rows = access.buildings_to_judge()
   before = error.found(tx.find_for_update<Building>(rows, code))
+  if made_from is some(picture) and picture != before.picture {
+    fail error.conflict("that isn't this building's picture", code: "stale_picture")
+  }
+
   change(edit tx)
   after = verdict.reach(votes_on(edit tx, code), ruling_on(edit tx, code)?.answer)
   tx.save(rows, before, Building { ..copy before, verdict: after })

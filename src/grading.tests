@@ -1,7 +1,7 @@
 import keys
 import tasks
 import server/scenarios { anonymous, wait }
-import ./scene { admin, join, register, rule, set_role, vote, with_server }
+import ./scene { admin, join, refusal, register, rule, set_role, vote, with_server }
 
 with scenarios, Keys, keys.KeyChecks = scene.fake_keys()
 
@@ -90,6 +90,23 @@ test "only a volunteer votes, with a known answer on a known building" {
     expect saved_verdict() == "unseen"
     expect ann.get("/buildings/b1").json_at("votes")
       == `{"obscured":0,"undamaged":0,"minor":0,"major":0,"destroyed":0}`
+  })
+}
+
+test "a vote or a ruling is only saved if it names the building's picture" {
+  with_building(() => {
+    (ann, val) = (join("ann", :volunteer), join("val", :validator))
+    before = ann.get("/buildings/b1")
+    expect before.text_at("building.picture") == "first"
+    expect refusal(vote(ann, "b1", :minor, "may12")) == "409 stale_picture"
+    expect refusal(rule(val, "b1", :minor, "may12")) == "409 stale_picture"
+    expect vote(ann, "b1", :minor, "May 12").status() == 400
+    expect ann.put("/buildings/b1/vote", `{"answer":"minor","picture":null}`).status() == 400
+    expect vote(ann, "b2", :minor, "may12").status() == 404
+    expect ann.get("/buildings/b1").body == before.body
+
+    expect vote(ann, "b1", :minor, "first").text_at("verdict") == "unseen"
+    expect rule(val, "b1", :major, "first").text_at("verdict") == "major"
   })
 }
 

@@ -69,15 +69,21 @@ pub fn column(reply: Reply, field: Str) -> Text {
   List.filled_by(reply.int_at("items.size"), at => reply.text_at("items.{at}.{field}")).join(" ")
 }
 
-fn submission(answer: Answer) -> Text { json.object().put("answer", answer).finish() }
-
-pub fn vote(client: TestClient, building: Str, answer: Answer) -> Reply {
-  client.put("/buildings/{building}/vote", submission(answer))
+fn submission(answer: Answer, picture: Str?) -> Text {
+  body = json.object().put("answer", answer)
+  if picture is some(code) { body.put("picture", code).finish() } else { body.finish() }
 }
 
-pub fn rule(client: TestClient, building: Str, answer: Answer) -> Reply {
-  client.put("/buildings/{building}/ruling", submission(answer))
+pub fn vote(client: TestClient, building: Str, answer: Answer, picture: Str? = none) -> Reply {
+  client.put("/buildings/{building}/vote", submission(answer, picture))
 }
+
+pub fn rule(client: TestClient, building: Str, answer: Answer, picture: Str? = none) -> Reply {
+  client.put("/buildings/{building}/ruling", submission(answer, picture))
+}
+
+// Returns a refusal's status and code, as in "409 stale_picture".
+pub fn refusal(reply: Reply) -> Text { "{reply.status()} {reply.text_at("code")}" }
 
 // Returns the range in a report, or in the one at `path`, as "2..5".
 pub fn range(reply: Reply, path: Str = "") -> Text {
