@@ -8,6 +8,7 @@ limits src/main.stet
   // One file says which rows a statement can reach. Plain SQL can reach any.
   only src/access may use server/tables
   only src/grading may use src/access.buildings_to_judge
+  only src/pictures may use src/access.buildings_to_reopen, src/access.set_aside
   nobody may use db.unchecked
 
   // The only text from a caller that an error may repeat is a building's code.

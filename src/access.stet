@@ -10,6 +10,7 @@ import server/db { Tx }
 import server/http { SignedIn, Staff }
 import server/tables
 import server/verbs
+import ./code { Code }
 import ./verdict { Answer }
 
 // ## Callers
@@ -29,6 +30,10 @@ pub type Admin = Staff<Identity>
 // Whoever may read the totals, which is anyone but a volunteer.
 pub type Analyst = verbs.HasRole<Identity, 1>
 expect Int(Role.validator) == 1
+
+// Whoever was a coordinator, or the admin, as their request arrived. To write, see `coordinator`.
+pub type SignedInCoordinator = verbs.HasRole<Identity, 2>
+expect Int(Role.coordinator) == 2
 
 // Who signed in, and by which stored token. The admin has none.
 pub type Identity { name: Text, token_hash: [u8; 32]? }
@@ -97,6 +102,19 @@ pub Validator is verbs.Caller<Identity> {
   }
 }
 
+// A coordinator or the admin, with their account locked as a Writer's is.
+pub check Coordinator {}
+
+// This can't be an `admit`. On a route that takes a large body, the library also runs that ahead of
+// the body, in a transaction that can't lock.
+pub fn coordinator(by: SignedInCoordinator, edit tx: Tx) -> Coordinator {
+  if writer(by.caller, edit tx).role is some(role) and role != :coordinator {
+    fail error.forbidden("only a coordinator or the admin can record a picture")
+  }
+
+  Coordinator {}
+}
+
 // ## Tables
 
 pub type Accounts {}
@@ -129,6 +147,13 @@ pub fn buildings_to_register(_: Admin) -> sql.Writable<Buildings, sql.Everyone> 
 // For saving verdicts. package.stet lets only grading.stet call this.
 pub fn buildings_to_judge() -> sql.Writable<Buildings, sql.Everyone> { Buildings.rows() }
 
+pub fn buildings_to_reopen(
+  _: Coordinator,
+  squares: [Code],
+) -> sql.Writable<Buildings, sql.Everyone> {
+  Buildings.rows().where("square = any({squares})")
+}
+
 pub type Votes {}
 
 Votes is tables.OfMember {
@@ -157,3 +182,27 @@ Rulings is tables.Shared {
 pub fn rulings() -> sql.Rows<Rulings> { Rulings.rows().read_only() }
 
 pub fn rulings_to_give(_: Validator) -> sql.Writable<Rulings, sql.Everyone> { Rulings.rows() }
+
+// Ends the votes and rulings on these buildings that have one of the answers. It's the only way to
+// end someone else's vote, so it hands out no rows. package.stet lets only pictures.stet call it.
+pub fn set_aside(_: Coordinator, edit tx: Tx, reached: sql.Rows<Buildings>, answers: [Answer]) {
+  tx.execute("""
+    delete from {Votes.whole().shared()}
+    where answer = any({answers}::text[]) and building in (select code from {reached})
+    """)
+  tx.execute("""
+    delete from {Rulings.rows()}
+    where answer = any({answers}::text[]) and building in (select code from {reached})
+    """)
+}
+
+pub type Pictures {}
+
+Pictures is tables.Shared {
+  name = "picture"
+  fixed = ["code", "reason", "squares", "reopened"]
+}
+
+pub fn pictures_to_record(_: Coordinator) -> sql.Writable<Pictures, sql.Everyone> {
+  Pictures.rows()
+}

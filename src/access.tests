@@ -6,7 +6,7 @@ import server/access_test { Customer }
 import server/scenarios { TestClient, anonymous, wait }
 import server/test_db
 import server/two_worlds
-import ./scene { admin, join, register, rule, set_role, vote, with_server }
+import ./scene { admin, join, record, register, rule, set_role, vote, with_server }
 
 with scenarios, Keys, keys.KeyChecks = scene.fake_keys()
 
@@ -63,16 +63,21 @@ fn set_up_team(name: Str) -> Customer {
   expect vote(ann, building, :destroyed).status() == 200
   expect vote(bo, building, :minor).status() == 200
   expect rule(val, building, :obscured).status() == 200
+
+  // The picture is of a square with no votes or ruling, since it's allowed to end those.
+  register(["{name}-barn {name}-district {name}-village {name}-field"])
+  expect record(cora, "{name}-picture", :clearer, ["{name}-field"]).status() == 200
   Customer {
     people: [val, cora, ann, bo],
     staff: [admin()],
     staff_only: ["/accounts/*", "POST /buildings"],
-    refused: [(bo, "/* except /buildings/* /healthz")],
+    refused: [(bo, "/* except /buildings/* /healthz"), (val, "POST /pictures")],
     never_changes: [
       ([bo, val, cora, admin()], "select * from vote where volunteer like '%-ann'"),
       ([val, cora, admin()], "select * from vote"),
       ([ann, cora, admin()], "select * from ruling"),
       ([ann, val, cora], "select name, role, token_hash::text from account"),
+      ([ann, val], "select code, picture from building"),
       (
         [ann, val, cora],
         "select code, district, village, square, latitude, longitude from building",
@@ -94,6 +99,7 @@ table Write | method: Str | path: Str              | role: Role {
   withdraw  | "DELETE"    | "/buildings/b1/vote"   | :volunteer
   give      | "PUT"       | "/buildings/b1/ruling" | :validator
   lift      | "DELETE"    | "/buildings/b1/ruling" | :validator
+  record    | "POST"      | "/pictures"            | :coordinator
 }
 
 // Returns a client with the role for this write, who has left something for it to change. Another
@@ -102,11 +108,15 @@ fn ready_for(write: Write) -> TestClient {
   register(["b1 d v s"])
   expect vote(join("bo", :volunteer), "b1", :undamaged).status() == 200
   ann = join("ann", write.role)
-  expect ann.put(write.path, `{"answer":"destroyed"}`).status() == 200
+  if write != :record {
+    expect ann.put(write.path, `{"answer":"destroyed"}`).status() == 200
+  }
+
   ann
 }
 
 fn send(client: TestClient, write: Write) -> Int {
+  if write == :record { return record(client, "p", :aftershock, ["s"]).status() }
   client.call(write.method, write.path, `{"answer":"undamaged"}`).status()
 }
 
@@ -147,7 +157,7 @@ test "a write that's still arriving is judged by its account as that is now" {
 
 test "once the admin is told that someone has lost access, no write of theirs is saved" {
   set_time_limit(5m)
-  (write, role) = each<(Write, Role?)>((:cast, none), (:give, :coordinator))
+  (write, role) = each<(Write, Role?)>((:cast, none), (:give, :coordinator), (:record, :validator))
   with_server(() => {
     ann = ready_for(write)
     (status, shown) = simulate(only: [], () => {
@@ -156,6 +166,7 @@ test "once the admin is told that someone has lost access, no write of theirs is
 
     expect status == 200 or status == status_after(write, role)
     expect admin().get("/buildings/b1").body == shown
-    expect shown.contains(`"verdict":"undamaged"`) == (status == 200)
+    saved = if write == :record { `"picture":"p"` } else { `"verdict":"undamaged"` }
+    expect shown.contains(saved) == (status == 200)
   })
 }

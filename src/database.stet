@@ -114,5 +114,15 @@ pub Migrations is db.Schema {
       "add_building_picture",
       "alter table building add column picture text not null default 'first'",
     ).block_rollback(),
+    db.step(
+      "create_picture",
+      """
+        create table picture (
+          code text primary key check (code <> 'first'),
+          reason text not null check (reason in ('clearer', 'aftershock')),
+          squares text[] not null,
+          reopened bigint not null)
+        """,
+    ),
   ]
 }

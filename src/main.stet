@@ -18,12 +18,14 @@ import ./districts
 import ./places
 import ./grading
 import ./buildings
+import ./pictures
 
 // A route that reads or changes everyone's votes would need one of these, so it can't be added
-// unnoticed. Of the functions that are let off, only the first reaches votes, and only their
-// answers.
+// unnoticed. Of the functions that are let off, only the first two reach votes. One reads just
+// their answers, and the other ends those that a picture sets aside.
 claim never uses tables.OfMember.whole except [
   access.anonymous_votes,
+  access.set_aside,
   access.accounts,
   access.sign_in,
 ]
@@ -39,11 +41,13 @@ claim never uses db.Tx.all except [grading.votes_on]
 claim before access.buildings() inside slots.run_when_free { true }
 
 fn add_routes(edit router: http.Router<access.Identity>) {
-  // Each write sets something to a value, so a client can send it again without a key.
+  // Each write sets something to a value or has a code, so a client can send it again without a
+  // key.
   router.ignore_idempotency_keys()
   accounts.add_routes(edit router)
   buildings.add_routes(edit router)
   grading.add_routes(edit router)
+  pictures.add_routes(edit router)
   places.add_routes(edit router)
   districts.add_routes(edit router)
   queue.add_routes(edit router)

@@ -8,6 +8,7 @@ import server/test_db
 import ./access { Role }
 import ./database
 import ./main
+import ./reopening { Reason }
 import ./verdict { Answer }
 
 const admin_token: Str = "the admin's token for tests"
@@ -80,6 +81,11 @@ pub fn vote(client: TestClient, building: Str, answer: Answer, picture: Str? = n
 
 pub fn rule(client: TestClient, building: Str, answer: Answer, picture: Str? = none) -> Reply {
   client.put("/buildings/{building}/ruling", submission(answer, picture))
+}
+
+pub fn record(client: TestClient, picture: Str, reason: Reason, squares: [Str]) -> Reply {
+  body = json.object().put("code", picture).put("reason", reason).put("squares", squares)
+  client.post("/pictures", body.finish())
 }
 
 // Returns a refusal's status and code, as in "409 stale_picture".

@@ -1,0 +1,74 @@
+// Records new pictures of map squares, and reopens the buildings in them.
+import error
+import json { Json }
+import sql { Row }
+import server/db { Tx }
+import server/http
+import server/row
+import server/verbs { Verbs }
+import ./access { Coordinator, SignedInCoordinator }
+import ./buildings { first_picture }
+import ./code { Code }
+import ./reopening { Reason, reopens, sets_aside }
+import ./verdict { Answer, Verdict }
+
+pub fn add_routes(edit router: http.Router<access.Identity>) {
+  // 1,000 of the longest codes don't fit in the usual body.
+  router.with(http.Options { max_body: 1_000_000 }, group => {
+    group.change("POST /pictures", record_picture)
+  })
+}
+
+type Squares = List<Code> where 1 <= it.size <= 1000, "must have 1 to 1000 squares"
+data Picture is Json, Row { code: Code, reason: Reason, squares: Squares }
+data Outcome is Json, Row { reopened: Int }
+
+// Its squares are sorted.
+data Recorded { picture: Picture, outcome: Outcome }
+Recorded is Row { keyed_by = ["code"] }
+
+fn record_picture(caller: SignedInCoordinator, edit tx: Tx, sent: Picture) -> Outcome {
+  by = access.coordinator(caller, edit tx)
+  if Set.of(sent.squares).size < sent.squares.size {
+    fail error.bad_request("a square is named twice", code: "repeated_square")
+  }
+
+  picture = Picture { code: sent.code, reason: sent.reason, squares: sent.squares.sorted() }
+  buildings.lock_register(edit tx)
+  known = tx.find<Recorded>(access.pictures_to_record(by), picture.code)
+  if known is some(recorded) and recorded.picture == picture { return recorded.outcome }
+  if known is not none or picture.code == first_picture {
+    fail error.conflict("another picture has that code", code: "known_picture")
+  }
+
+  outcome = replace_picture(by, edit tx, picture)
+  tx.insert(access.pictures_to_record(by), Recorded { picture, outcome })
+  outcome
+}
+
+data Reached is Row { squares: Int, outcome: Outcome }
+
+// A square may have any number of buildings, so they're changed in SQL, and never read.
+fn replace_picture(by: Coordinator, edit tx: Tx, picture: Picture) -> Outcome {
+  rows = access.buildings_to_reopen(by, picture.squares)
+  reopened = Verdict.all.filter(before => reopens(picture.reason, before))
+
+  // This is the lock that a vote or a ruling takes, so each comes wholly before or wholly after.
+  reached = row.required(tx.one<Reached>("""
+    select count(distinct square) as squares,
+      count(*) filter (where verdict = any({reopened}::text[])) as reopened
+    from (select square, verdict from {rows} order by code for no key update) locked
+    """))
+  if reached.squares < picture.squares.size { fail error.not_found("a square has no building") }
+
+  for before in Verdict.all {
+    answers = Answer.all.filter(answer => sets_aside(picture.reason, before, answer))
+    access.set_aside(by, edit tx, rows.read_only().where("verdict = {before}"), answers)
+  }
+
+  tx.execute("""
+    update {rows} set picture = {picture.code},
+      verdict = case when verdict = any({reopened}::text[]) then 'unseen' else verdict end
+    """)
+  reached.outcome
+}
