@@ -206,3 +206,17 @@ Pictures is tables.Shared {
 pub fn pictures_to_record(_: Coordinator) -> sql.Writable<Pictures, sql.Everyone> {
   Pictures.rows()
 }
+
+// Has a row for each square that a picture has been recorded for.
+pub type LatestPictures {}
+
+LatestPictures is tables.Shared {
+  name = "latest_picture"
+  fixed = ["square"]
+}
+
+pub fn latest_pictures() -> sql.Rows<LatestPictures> { LatestPictures.rows().read_only() }
+
+pub fn latest_pictures_to_set(_: Coordinator) -> sql.Writable<LatestPictures, sql.Everyone> {
+  LatestPictures.rows()
+}

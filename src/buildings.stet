@@ -57,10 +57,29 @@ fn register_batch(admin: Admin, edit tx: Tx, batch: Batch) -> Registered {
   Registered { registered: sites.size }
 }
 
-// A building that's moved keeps its verdict.
+data NewBuilding is Row { site: Site, picture: Code }
+
+// The sites as rows, in the same order, each with the picture that it takes if it's new.
+fn as_new(sites: [Site]) -> sql.Rows<NewBuilding> {
+  """
+    select sent.*, coalesce(
+      (select picture from {access.latest_pictures()} where latest_picture.square = sent.square),
+      {first_picture}) as picture
+    from unnest(
+      {sites.map(site => site.code)}::text[], {sites.map(site => site.district)}::text[],
+      {sites.map(site => site.village)}::text[], {sites.map(site => site.square)}::text[],
+      {sites.map(site => site.latitude)}::float8[], {sites.map(site => site.longitude)}::float8[]
+    ) as sent (code, district, village, square, latitude, longitude)
+    """
+}
+
+// A building that's moved keeps its verdict and its picture.
 fn add_or_move(admin: Admin, edit tx: Tx, sites: [Site]) {
-  _ = tx.insert_all(access.buildings_to_register(admin), sites, on_conflict: """
-    (code) do update set district = excluded.district, village = excluded.village,
+  tx.execute("""
+    insert into {access.buildings_to_register(admin)}
+      (code, district, village, square, latitude, longitude, picture)
+    select * from {as_new(sites)} sent
+    on conflict (code) do update set district = excluded.district, village = excluded.village,
       square = excluded.square, latitude = excluded.latitude, longitude = excluded.longitude
     """)
 }
@@ -68,18 +87,18 @@ fn add_or_move(admin: Admin, edit tx: Tx, sites: [Site]) {
 // Fails if a known code is sent with another place. The insert comes first because it waits for any
 // batch that's adding the same code, whose building a look beforehand would miss.
 fn add_new(admin: Admin, edit tx: Tx, sites: [Site]) {
-  rows = access.buildings_to_register(admin)
-  if tx.insert_all(rows, sites, on_conflict: "(code) do nothing") == sites.size { return }
+  (rows, sent) = (access.buildings_to_register(admin), as_new(sites))
+  added = tx.execute_and_count("""
+    insert into {rows} (code, district, village, square, latitude, longitude, picture)
+    select * from {sent} sent
+    on conflict (code) do nothing
+    """)
+  if added == sites.size { return }
 
   // The `any` keeps Postgres from walking through all of the buildings in order.
-  codes = sites.map(site => site.code)
   elsewhere = tx.one<Code>("""
-    select code from {rows} join unnest(
-      {codes}::text[], {sites.map(site => site.district)}::text[],
-      {sites.map(site => site.village)}::text[], {sites.map(site => site.square)}::text[],
-      {sites.map(site => site.latitude)}::float8[], {sites.map(site => site.longitude)}::float8[]
-    ) as sent (code, district, village, square, latitude, longitude) using (code)
-    where building.code = any({codes})
+    select code from {rows} join {sent} sent using (code)
+    where building.code = any({sites.map(site => site.code)})
       and (building.district, building.village, building.square, building.latitude, building.longitude)
         <> (sent.district, sent.village, sent.square, sent.latitude, sent.longitude)
     order by code limit 1

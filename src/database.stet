@@ -124,5 +124,13 @@ pub Migrations is db.Schema {
           reopened bigint not null)
         """,
     ),
+    db.step(
+      "create_latest_picture",
+      """
+        create table latest_picture (
+          square text collate "C" primary key,
+          picture text not null references picture)
+        """,
+    ),
   ]
 }

@@ -43,6 +43,11 @@ fn record_picture(caller: SignedInCoordinator, edit tx: Tx, sent: Picture) -> Ou
 
   outcome = replace_picture(by, edit tx, picture)
   tx.insert(access.pictures_to_record(by), Recorded { picture, outcome })
+  tx.execute("""
+    insert into {access.latest_pictures_to_set(by)} (square, picture)
+    select unnest({picture.squares}::text[]), {picture.code}
+    on conflict (square) do update set picture = excluded.picture
+    """)
   outcome
 }
 

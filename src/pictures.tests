@@ -117,3 +117,19 @@ test "a picture may have 1,000 squares with the longest codes, and no more" {
     expect record(admin(), "p", :clearer, squares[..1000]).int_at("reopened") == 1000
   })
 }
+
+test "a new building takes its square's latest picture, and a known one keeps its own" {
+  may_move = each(false, true)
+  with_server(() => {
+    register(["a d v s1", "b d v s2"])
+    _ = record(admin(), "z", :aftershock, ["s1", "s2"])
+    _ = record(admin(), "y", :clearer, ["s1"])
+    _ = record(admin(), "z", :aftershock, ["s1", "s2"])
+
+    // This empties s2 for a while.
+    scene.move(["b d v s1"])
+    sent = scene.batch(["b d v s1", "c d v s1", "d d v s2", "e d v s3"])
+    expect admin().post("/buildings", scene.with_move(sent, may_move)).status() == 200
+    expect column(admin().get("/buildings"), "picture") == "y z y z first"
+  })
+}
