@@ -165,12 +165,10 @@ pub fn own_votes(caller: SignedIn<Identity>) -> sql.Rows<Votes> { Votes.readable
 
 pub fn votes_to_cast(by: Writer) -> sql.Writable<Votes> { Votes.writable(by.caller.owner()) }
 
-pub data AnonymousVote is Row { answer: Answer }
+pub data AnonymousVote is Row { building: Text, answer: Answer }
 
-// Everyone's votes on one building, without who cast them.
-pub fn anonymous_votes(building: Str) -> sql.Rows<AnonymousVote> {
-  Votes.whole().any_owner_read("building = {building}")
-}
+// Everyone's votes, without who cast them.
+pub fn anonymous_votes() -> sql.Rows<AnonymousVote> { Votes.whole().any_owner_read("true") }
 
 pub type Rulings {}
 
@@ -220,3 +218,14 @@ pub fn latest_pictures() -> sql.Rows<LatestPictures> { LatestPictures.rows().rea
 pub fn latest_pictures_to_set(_: Coordinator) -> sql.Writable<LatestPictures, sql.Everyone> {
   LatestPictures.rows()
 }
+
+// How each building stood as each of its pictures was replaced. It has no voters' names.
+pub type Earlier {}
+
+Earlier is tables.Shared { name = "earlier" }
+
+pub fn earlier(building: Str) -> sql.Rows<Earlier> {
+  Earlier.rows().where("building = {building}").read_only()
+}
+
+pub fn earlier_to_add(_: Coordinator) -> sql.Writable<Earlier, sql.Everyone> { Earlier.rows() }

@@ -1,4 +1,4 @@
-// The first three tests call every route, including any that's added later, as every kind of
+// The first four tests call every route, including any that's added later, as every kind of
 // caller.
 import keys
 import tasks
@@ -55,6 +55,30 @@ test "nobody else can tell which of two volunteers gave which answer, even under
   })
 }
 
+test "nobody else can tell who cast a vote that a picture has set aside" {
+  set_time_limit(5m)
+  two_worlds.run(with_server, worlds => {
+    register(["b1 d v s"])
+    (ann, zed) = (join("ann", :volunteer), join("zed", :volunteer))
+    _ = worlds.secretly_either(
+      owner: ann,
+      outsiders: outsiders(),
+      () => {
+        _ = vote(ann, "b1", :destroyed)
+        vote(zed, "b1", :minor)
+      },
+      () => {
+        _ = vote(ann, "b1", :minor)
+        vote(zed, "b1", :destroyed)
+      },
+    )
+
+    // The building stays destroyed, so that one of the two still has a vote.
+    expect rule(join("wen", :validator), "b1", :destroyed).status() == 200
+    expect record(admin(), "p", :aftershock, ["s"]).status() == 200
+  })
+}
+
 fn set_up_team(name: Str) -> Customer {
   building = "{name}-house"
   register(["{building} {name}-district {name}-village {name}-square"])
@@ -78,6 +102,7 @@ fn set_up_team(name: Str) -> Customer {
       ([ann, cora, admin()], "select * from ruling"),
       ([ann, val, cora], "select name, role, token_hash::text from account"),
       ([ann, val], "select code, picture from building"),
+      ([ann, val], "select building, picture from earlier"),
       (
         [ann, val, cora],
         "select code, district, village, square, latitude, longitude from building",

@@ -132,5 +132,24 @@ pub Migrations is db.Schema {
           picture text not null references picture)
         """,
     ),
+    // A row is numbered while its building is locked, so each building's are in order.
+    db.step(
+      "create_earlier",
+      """
+        create table earlier (
+          building text collate "C" not null references building,
+          number bigserial,
+          picture text not null,
+          verdict text not null,
+          votes text[] not null,
+          answer text,
+          validator text,
+          ruled_at timestamptz,
+          primary key (building, number),
+          constraint whole_ruling check (num_nulls(answer, validator, ruled_at) in (0, 3)))
+        """,
+    ),
+    db_rules.on_update("earlier_is_never_changed", "earlier", "false"),
+    db_rules.on_delete("earlier_is_never_deleted", "earlier", "false"),
   ]
 }

@@ -3,7 +3,7 @@ import sql
 import server/scenarios { becomes_true, start }
 import server/test_db
 import ./main
-import ./scene { admin, column, join, range, register, rule, vote, with_server }
+import ./scene { admin, column, join, range, record, register, rule, vote, with_server }
 
 with scenarios, Keys, keys.KeyChecks = scene.fake_keys()
 
@@ -41,6 +41,15 @@ test "the database refuses a second vote, and a verdict that doesn't follow" {
     expect is_refused("update ruling set answer = 'minor'")
     expect is_refused("delete from ruling")
     expect is_refused("update building set verdict = 'major' where code = 'b1'")
+  })
+}
+
+test "the database refuses any change to a building's earlier pictures" {
+  with_server(() => {
+    register(["b1 d v s"])
+    _ = record(admin(), "p", :clearer, ["s"])
+    expect is_refused("update earlier set verdict = 'minor'")
+    expect is_refused("delete from earlier")
   })
 }
 
@@ -88,6 +97,7 @@ test "a building that was saved with one vote is unseen once the server starts, 
       == "unseen unseen destroyed destroyed disputed unseen"
     expect range(admin().get("/districts/d"), "district.") == "2..4"
     expect column(admin().get("/buildings"), "picture") == "first first first first first first"
+    expect admin().get("/buildings/s").json_at("earlier") == "[]"
     expect before.size == 8 and evidence() == before
 
     expect vote(join("bob", :volunteer), "p", :undamaged).text_at("verdict") == "undamaged"

@@ -98,7 +98,7 @@ spec fn holds_a_lock() -> Bool {
 }
 
 fn votes_on(edit tx: Tx, code: Code) -> List<Answer> {
-  tx.all<Answer>("select answer from {access.anonymous_votes(code)}")
+  tx.all<Answer>("select answer from {access.anonymous_votes()} where building = {code}")
 }
 
 data Ruling is Json, Row { answer: Answer, validator: Text, ruled_at: Moment }
@@ -107,7 +107,43 @@ fn ruling_on(edit tx: Tx, code: Code) -> Ruling? {
   tx.one<Ruling>("select * from {access.rulings()} where building = {code}")
 }
 
-data Evidence { building: Building, votes: Map<Text, Int>, my_vote: Answer?, ruling: Ruling? }
+// How a building stood when one of its pictures was replaced.
+data Earlier { picture: Code, verdict: Verdict, votes: Map<Text, Int>, ruling: Ruling? }
+Earlier is Json { writes_null = true }
+
+// The last three are all there, or all null.
+data EarlierRow is Row {
+  picture: Code,
+  verdict: Verdict,
+  votes: List<Answer>,
+  answer: Answer?,
+  validator: Text?,
+  ruled_at: Moment?,
+}
+
+fn EarlierRow.ruling(self) -> Ruling? {
+  Ruling { answer: try @answer, validator: try @validator, ruled_at: try @ruled_at }
+}
+
+fn earlier_of(edit tx: Tx, code: Code) -> List<Earlier> {
+  tx.all<EarlierRow>("select * from {access.earlier(code)} order by number desc").map(row => {
+    Earlier {
+      picture: row.picture,
+      verdict: row.verdict,
+      votes: counts(row.votes),
+      ruling: row.ruling(),
+    }
+  })
+}
+
+data Evidence {
+  building: Building,
+  votes: Map<Text, Int>,
+  my_vote: Answer?,
+  ruling: Ruling?,
+  earlier: List<Earlier>,
+}
+
 Evidence is Json { writes_null = true }
 
 fn show_building(caller: SignedIn<access.Identity>, edit tx: Tx, code: Code) -> Evidence {
@@ -123,6 +159,7 @@ fn show_building(caller: SignedIn<access.Identity>, edit tx: Tx, code: Code) -> 
     votes: counts(votes),
     my_vote: tx.one<Answer>("select answer from {mine} where building = {code}"),
     ruling: ruling_on(edit tx, code),
+    earlier: earlier_of(edit tx, code),
   }
 }
 

@@ -21,8 +21,8 @@ import ./buildings
 import ./pictures
 
 // A route that reads or changes everyone's votes would need one of these, so it can't be added
-// unnoticed. Of the functions that are let off, only the first two reach votes. One reads just
-// their answers, and the other ends those that a picture sets aside.
+// unnoticed. Of the functions that are let off, only the first two reach votes. One reads them
+// without names, and the other ends those that a picture sets aside.
 claim never uses tables.OfMember.whole except [
   access.anonymous_votes,
   access.set_aside,
@@ -33,9 +33,9 @@ claim never uses tables.OfMember.whole except [
 claim never uses tables.OfMember.readable_of_members
 
 // Buildings, squares and villages are too many for one request to hold, so they're read by the page
-// or in batches. Only the districts, and the votes on one building, are read whole.
+// or in batches. Only the districts, and one building's votes and earlier pictures, are read whole.
 claim never uses db.all except [districts.load]
-claim never uses db.Tx.all except [grading.votes_on]
+claim never uses db.Tx.all except [grading.votes_on, grading.earlier_of]
 
 // A read of many buildings may be slow, so it waits its turn before it takes a connection.
 claim before access.buildings() inside slots.run_when_free { true }

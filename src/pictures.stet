@@ -66,6 +66,17 @@ fn replace_picture(by: Coordinator, edit tx: Tx, picture: Picture) -> Outcome {
     """))
   if reached.squares < picture.squares.size { fail error.not_found("a square has no building") }
 
+  // The votes are sorted, since the order that they're found in can follow the voters' names.
+  tx.execute("""
+    insert into {access.earlier_to_add(by)}
+      (building, picture, verdict, votes, answer, validator, ruled_at)
+    select code, picture, verdict,
+      array(select answer from {access.anonymous_votes()} vote
+        where vote.building = building.code order by answer),
+      ruling.answer, ruling.validator, ruling.ruled_at
+    from {rows} left join {access.rulings()} on ruling.building = building.code
+    """)
+
   for before in Verdict.all {
     answers = Answer.all.filter(answer => sets_aside(picture.reason, before, answer))
     access.set_aside(by, edit tx, rows.read_only().where("verdict = {before}"), answers)

@@ -1,20 +1,33 @@
 import keys
-import server/scenarios { anonymous }
+import server/scenarios { Reply, anonymous }
 import ./scene { admin, column, join, record, refusal, register, rule, vote, with_server }
 
 with scenarios, Keys, keys.KeyChecks = scene.fake_keys()
 
-// Returns a building's verdict and picture, and then each of its votes, as in "minor p2: minor
-// minor".
-fn state(building: Str) -> Text {
-  shown = admin().get("/buildings/{building}")
-  var line = "{shown.text_at("building.verdict")} {shown.text_at("building.picture")}:"
+// Returns a verdict and its picture, and then each vote, as in "minor p2: minor minor".
+fn describe(shown: Reply, building: Str, evidence: Str) -> Text {
+  var line = "{shown.text_at("{building}verdict")} {shown.text_at("{building}picture")}:"
   for answer in Answer.all {
-    line.add(" {answer.name}".repeat(shown.int_at("votes.{answer.name}")))
+    line.add(" {answer.name}".repeat(shown.int_at("{evidence}votes.{answer.name}")))
   }
 
-  if shown.json_at("ruling") != "null" { line.add(" ruled {shown.text_at("ruling.answer")}") }
+  if shown.json_at("{evidence}ruling") != "null" {
+    line.add(" ruled {shown.text_at("{evidence}ruling.answer")}")
+  }
+
   line
+}
+
+fn state(building: Str) -> Text {
+  describe(admin().get("/buildings/{building}"), "building.", "")
+}
+
+fn history(building: Str) -> List<Text> {
+  shown = admin().get("/buildings/{building}")
+  List.filled_by(
+    shown.int_at("earlier.size"),
+    at => describe(shown, "earlier.{at}.", "earlier.{at}."),
+  )
 }
 
 const graded: [Str] = ["lone", "split", "cloud", "standing", "fallen", "condemned", "elsewhere"]
@@ -131,5 +144,24 @@ test "a new building takes its square's latest picture, and a known one keeps it
     sent = scene.batch(["b d v s1", "c d v s1", "d d v s2", "e d v s3"])
     expect admin().post("/buildings", scene.with_move(sent, may_move)).status() == 200
     expect column(admin().get("/buildings"), "picture") == "y z y z first"
+  })
+}
+
+test "every building that a picture reaches keeps a record of how it stood, newest first" {
+  reason = each(Reason.all)
+  with_server(() => {
+    survey()
+    at_first = graded.map(state)
+    _ = record(admin(), "z", reason, ["s1"])
+    _ = vote(join("dee", :volunteer), "fallen", :major, "z")
+    at_z = graded.map(state)
+    _ = record(admin(), "a", reason, ["s1"])
+    _ = record(admin(), "z", reason, ["s1"])
+    _ = join("wen", :validator).delete("/buildings/condemned/ruling")
+
+    for at, building in graded {
+      expect history(building)
+        == if building == "elsewhere" { [] } else { [at_z[at], at_first[at]] }
+    }
   })
 }
