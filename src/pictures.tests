@@ -1,6 +1,9 @@
 import keys
-import server/scenarios { Reply, anonymous }
-import ./scene { admin, column, join, record, refusal, register, rule, vote, with_server }
+import tasks
+import server/scenarios { Reply, TestClient, anonymous, wait }
+import ./scene {
+  admin, column, join, listed, range, record, refusal, register, rule, vote, with_server,
+}
 
 with scenarios, Keys, keys.KeyChecks = scene.fake_keys()
 
@@ -163,5 +166,146 @@ test "every building that a picture reaches keeps a record of how it stood, newe
       expect history(building)
         == if building == "elsewhere" { [] } else { [at_z[at], at_first[at]] }
     }
+  })
+}
+
+// ## One relief effort, from cloud to aftershock
+
+data Team { ann: TestClient, bob: TestClient, cy: TestClient, val: TestClient, cora: TestClient }
+
+fn Team.agree(self, building: Str, answer: Answer) {
+  for voter in [@ann, @bob] { expect vote(voter, building, answer).status() == 200 }
+}
+
+fn range_of(district: Str) -> Text { range(admin().get("/districts/{district}"), "district.") }
+
+fn Team.grade_under_cloud(self) {
+  register(["a1 a v s1", "a2 a v s1", "a3 a v s1", "a4 a v s1", "b1 b v s2", "b2 b v s2"])
+  @agree("a1", :undamaged)
+  for building in ["a2", "b1"] { @agree(building, :destroyed) }
+  for building in ["a3", "b2"] { @agree(building, :obscured) }
+  _ = rule(@val, "a4", :obscured)
+  expect range_of("a") == "1..3" and range_of("b") == "1..2"
+  expect listed("/retakes") == ["s1 1.000000 2", "s2 0.500000 1"]
+  expect listed() == ["s1 0.500000 1", "s2 0.500000 1"]
+  expect column(admin().get("/buildings"), "picture") == "first first first first first first"
+  for building in ["a1", "a2", "a3", "a4", "b1", "b2"] { expect history(building).is_empty() }
+}
+
+fn Team.clear_the_cloud(self) {
+  ruling = admin().get("/buildings/a4").json_at("ruling")
+  wait(1h)
+  expect record(@cora, "p2", :clearer, ["s1"]).int_at("reopened") == 2
+  expect ["a1", "a2", "a3", "a4"].map(state) == [
+    "undamaged p2: undamaged undamaged",
+    "destroyed p2: destroyed destroyed",
+    "unseen p2:",
+    "unseen p2:",
+  ]
+  expect range_of("a") == "1..3"
+  expect listed("/retakes") == ["s2 0.500000 1"]
+  expect listed() == ["s1 1.000000 2", "s2 0.500000 1"]
+  expect admin().get("/buildings/a4").json_at("earlier")
+    == `[{"picture":"first","verdict":"obscured",`
+      + `"votes":{"obscured":0,"undamaged":0,"minor":0,"major":0,"destroyed":0},`
+      + `"ruling":`
+      + ruling
+      + "}]"
+}
+
+fn Team.grade_afresh(self) {
+  expect refusal(vote(@ann, "a3", :minor)) == "409 stale_picture"
+  expect refusal(rule(@val, "a3", :minor, "first")) == "409 stale_picture"
+  expect vote(@ann, "a3", :minor, "p2").text_at("verdict") == "unseen"
+  expect vote(@bob, "a3", :minor, "p2").text_at("verdict") == "minor"
+  expect range_of("a") == "1..2"
+  expect record(@cora, "p2", :clearer, ["s1"]).int_at("reopened") == 2
+  expect state("a3") == "minor p2: minor minor"
+  expect refusal(record(@cora, "p2", :aftershock, ["s1"])) == "409 known_picture"
+}
+
+fn Team.meet_an_aftershock(self) {
+  expect vote(@cy, "a2", :minor, "p2").text_at("verdict") == "destroyed"
+  expect record(admin(), "p3", :aftershock, ["s1"]).int_at("reopened") == 3
+  expect range_of("a") == "1..4"
+  expect state("a2") == "destroyed p3: destroyed destroyed"
+  expect @ann.get("/buildings/a2").text_at("my_vote") == "destroyed"
+  expect @cy.get("/buildings/a2").json_at("my_vote") == "null"
+  expect history("a3") == ["minor p2: minor minor", "obscured first: obscured obscured"]
+  expect record(@cora, "p2", :clearer, ["s1"]).int_at("reopened") == 2
+  expect state("a3") == "unseen p3:"
+}
+
+fn Team.be_refused(self) {
+  expect record(@cora, "p4", :clearer, ["s2", "nowhere"]).status() == 404
+  expect record(@cora, "p4", :clearer, ["s2", "s2"]).status() == 400
+  expect record(@cora, "p4", :clearer, []).status() == 400
+  expect refusal(record(@cora, "first", :clearer, ["s2"])) == "409 known_picture"
+  for other in [@ann, @val] { expect record(other, "p4", :clearer, ["s2"]).status() == 403 }
+  expect @ann.get("/retakes").status() == 403
+  expect state("b2") == "obscured first: obscured obscured"
+}
+
+fn Team.lift_a_ruling_that_was_kept(self) {
+  register(["c1 c v s3"])
+  @agree("c1", :undamaged)
+  _ = rule(@val, "c1", :destroyed)
+  ruling = admin().get("/buildings/c1").json_at("ruling")
+  expect record(@cora, "p4", :aftershock, ["s3"]).int_at("reopened") == 0
+  expect state("c1") == "destroyed p4: ruled destroyed" and range_of("c") == "1..1"
+  expect admin().get("/buildings/c1").json_at("ruling") == ruling
+
+  expect @val.delete("/buildings/c1/ruling").text_at("verdict") == "unseen"
+  expect range_of("c") == "0..1"
+  expect history("c1") == ["destroyed first: undamaged undamaged ruled destroyed"]
+  expect admin().get("/buildings/c1").json_at("earlier.0.ruling") == ruling
+}
+
+fn Team.add_and_move(self) {
+  register(["a5 a v s1"])
+  expect state("a5") == "unseen p3:" and history("a5").is_empty()
+  scene.move(["b1 b v s1"])
+  expect state("b1") == "destroyed first: destroyed destroyed"
+  expect refusal(vote(@cy, "b1", :minor, "p3")) == "409 stale_picture"
+}
+
+fn Team.vote_during_an_aftershock(self) {
+  register(["d1 d v s4"])
+  _ = vote(@ann, "d1", :undamaged)
+  (voted, recorded) = simulate(
+    only: [],
+    () => tasks.all(
+      () => vote(@bob, "d1", :undamaged),
+      () => record(@cora, "p5", :aftershock, ["s4"]),
+    ),
+  )
+
+  expect recorded.int_at("reopened") == 1 and state("d1") == "unseen p5:"
+  if voted.status() == 200 {
+    expect history("d1") == ["undamaged first: undamaged undamaged"]
+  } else {
+    expect refusal(voted) == "409 stale_picture" and history("d1") == ["unseen first: undamaged"]
+  }
+}
+
+test "squares are reopened after cloud and after an aftershock" {
+  set_time_limit(5m)
+  with_server(() => {
+    team = Team {
+      ann: join("ann", :volunteer),
+      bob: join("bob", :volunteer),
+      cy: join("cy", :volunteer),
+      val: join("val", :validator),
+      cora: join("cora", :coordinator),
+    }
+
+    team.grade_under_cloud()
+    team.clear_the_cloud()
+    team.grade_afresh()
+    team.meet_an_aftershock()
+    team.be_refused()
+    team.lift_a_ruling_that_was_kept()
+    team.add_and_move()
+    team.vote_during_an_aftershock()
   })
 }
