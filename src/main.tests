@@ -4,8 +4,9 @@ import json { Json }
 import keys
 import random
 import tasks
-import server/scenarios { TestClient, kill, start }
-import ./scene { admin, join, register, rule, vote, with_server }
+import server/scenarios { Reply, TestClient, kill, start }
+import ./reopening { Reason }
+import ./scene { admin, join, record, register, rule, vote, with_server }
 import ./verdict { Answer }
 
 with scenarios, Keys, keys.KeyChecks = scene.fake_keys()
@@ -16,21 +17,34 @@ type House = h0 | h1 | h2 | h3 | h4 | h5 | h6 | h7 | h8 | h9
 type District = east | hill | north | south | west
 type Village = bazar | ridge
 type Square = s1 | s2 | s3 | s4
+type Picture = first | p1 | p2 | p3 | p4
 
+data Survey { reason: Reason, squares: [Bool; 4] }
 data Spot { district: District, village: Village, square: Square }
 
+// `cast` and `give` name the building's picture, whichever that is.
 type Step =
   | cast(Voter, House, Answer)
+  | cast_from(Picture, Voter, House, Answer)
   | withdraw(Voter, House)
   | give(House, Answer)
+  | give_from(Picture, House, Answer)
   | lift(House)
   | move(House, Spot)
+  | add(Spot)
+  | record(Picture, Survey)
   | crash
 
 type Steps = List<Step> where it.size <= 24
 type Score = Decimal(6)
 
-data Plot { spot: Spot, votes: [Answer?; 3] = [none, none, none], ruling: Answer? = none }
+data Plot {
+  spot: Spot,
+  votes: [Answer?; 3] = [none, none, none],
+  ruling: Answer? = none,
+  picture: Picture = :first,
+  earlier: List<Text> = [],  // each a `summary`
+}
 
 fn Plot.verdict(self) -> Text {
   if @ruling is some(answer) { return answer.name }
@@ -44,6 +58,86 @@ fn Plot.is_open(self) -> Bool { @verdict() is "unseen" | "obscured" | "disputed"
 
 // Whether a validator could still do something about it.
 fn Plot.needs_a_validator(self) -> Bool { @is_open() and @ruling != :obscured }
+
+fn Plot.summary(self) -> Text {
+  counts = Answer.all.map(answer => @votes.count(cast => cast == answer))
+  "{@picture.name} {@verdict()} {counts} {@ruling?.name else "no ruling"}"
+}
+
+// Returns whether it's reopened.
+fn Plot.take_picture(edit self, picture: Picture, reason: Reason) -> Bool {
+  @earlier.insert(0, @summary())
+  @picture = picture
+  if reason == :clearer and not @is_open() { return false }
+  if reason == :aftershock and @verdict() == "destroyed" {
+    for edit cast in @votes {
+      if cast != :destroyed { cast = none }
+    }
+
+    return false
+  }
+
+  @votes = [none, none, none]
+  @ruling = none
+  true
+}
+
+// The houses come first in `plots`, and then any buildings that were added.
+data World {
+  plots: List<Plot>,
+  recorded: Map<Picture, (Survey, Text)> = Map(),
+  latest: [Picture; 4] = [:first, :first, :first, :first],
+}
+
+fn Survey.named(self) -> List<Square> { Square.all.filter(square => @squares[Int(square)]) }
+
+fn World.record(edit self, picture: Picture, survey: Survey) -> Text {
+  if survey.named().is_empty() { return "400" }
+  if @recorded.get(picture) is some((known, reply)) and known == survey { return reply }
+  if @recorded.has(picture) or picture == :first { return "409 known_picture" }
+  if survey.named().any(square => @plots.all(plot => plot.spot.square != square)) { return "404" }
+
+  var reopened = 0
+  for edit plot in @plots {
+    if not survey.named().has(plot.spot.square) { continue }
+    if plot.take_picture(picture, survey.reason) { reopened += 1 }
+  }
+
+  for square in survey.named() { @latest[Int(square)] = picture }
+  reply = json.object().put("reopened", reopened).finish()
+  @recorded[picture] = (survey, reply)
+  reply
+}
+
+fn World.grade(edit self, house: House, from: Picture?, change: fn(edit Plot)) -> Text {
+  edit plot = @plots[Int(house)]
+  if from is some(picture) and picture != plot.picture { return "409 stale_picture" }
+  change(edit plot)
+  json.object().put("verdict", plot.verdict()).finish()
+}
+
+// Returns the step's reply, in the form that `outcome` gives.
+fn World.apply(edit self, step: Step) -> Text {
+  match step {
+    :cast(voter, house, answer) => @grade(house, none, plot => plot.votes[Int(voter)] = answer)
+    :cast_from(picture, voter, house, answer) =>
+      @grade(house, picture, plot => plot.votes[Int(voter)] = answer)
+    :withdraw(voter, house) => @grade(house, none, plot => plot.votes[Int(voter)] = none)
+    :give(house, answer) => @grade(house, none, plot => plot.ruling = answer)
+    :give_from(picture, house, answer) => @grade(house, picture, plot => plot.ruling = answer)
+    :lift(house) => @grade(house, none, plot => plot.ruling = none)
+    :move(house, spot) => {
+      @plots[Int(house)].spot = spot
+      `{"registered":1}`
+    }
+    :add(spot) => {
+      @plots.push(Plot { spot, picture: @latest[Int(spot.square)] })
+      `{"registered":1}`
+    }
+    :record(picture, survey) => @record(picture, survey)
+    :crash => "restarted"
+  }
+}
 
 data Bounds is Json { low: Int, high: Int }
 
@@ -199,26 +293,76 @@ fn expect_same_reports(plots: [Plot]) {
   expect_same_queues(admin(), plots)
 }
 
-fn expect_same_evidence(voters: [TestClient], house: House, plot: Plot) {
-  for at, voter in voters {
-    shown = voter.get("/buildings/{house.name}")
-    expect shown.json_at("my_vote") == json.encode(plot.votes[at])
-    for answer in Answer.all {
-      expect shown.int_at("votes.{answer.name}") == plot.votes.count(cast => cast == answer)
-    }
+// The buildings that are added come after the houses, by code as well.
+fn code_at(at: Size) -> Text {
+  if at < House.all.size { House.all[at].name } else { "n{at}" }
+}
 
-    if plot.ruling is some(answer) {
-      expect shown.text_at("ruling.answer") == answer.name
-    } else {
-      expect shown.json_at("ruling") == "null"
-    }
+// Returns what `Plot.summary` does, from the fields at these two paths of a reply.
+fn summary(shown: Reply, building: Str, evidence: Str) -> Text {
+  counts = Answer.all.map(answer => shown.int_at("{evidence}votes.{answer.name}"))
+  is_ruled = shown.json_at("{evidence}ruling") != "null"
+  ruling = if is_ruled { shown.text_at("{evidence}ruling.answer") } else { "no ruling" }
+  "{shown.text_at("{building}picture")} {shown.text_at("{building}verdict")} {counts} {ruling}"
+}
+
+fn expect_same_evidence(voters: [TestClient], code: Str, plot: Plot) {
+  for at, voter in voters {
+    shown = voter.get("/buildings/{code}")
+    expect shown.json_at("my_vote") == json.encode(plot.votes[at])
+    expect summary(shown, "building.", "") == plot.summary()
+    expect plot.earlier == List.filled_by(shown.int_at("earlier.size"), entry => {
+      summary(shown, "earlier.{entry}.", "earlier.{entry}.")
+    })
   }
 }
 
 // ## The tests
 
-fn line(house: House, spot: Spot) -> Text {
-  "{house.name} {spot.district.name} {spot.village.name} {spot.square.name}"
+fn line(code: Str, spot: Spot) -> Text {
+  "{code} {spot.district.name} {spot.village.name} {spot.square.name}"
+}
+
+fn outcome(reply: Reply) -> Text {
+  match reply.status() {
+    200 => reply.body
+    409 => scene.refusal(reply)
+    else => "{reply.status()}"
+  }
+}
+
+data Team { voters: List<TestClient>, val: TestClient, cora: TestClient }
+
+fn Team.new() -> Team {
+  Team {
+    voters: Voter.all.map(voter => join(voter.name, :volunteer)),
+    val: join("val", :validator),
+    cora: join("cora", :coordinator),
+  }
+}
+
+// `plots` are as they were before the step.
+fn Team.send(self, step: Step, plots: [Plot]) -> Text {
+  outcome(match step {
+    :cast(voter, house, answer) =>
+      vote(@voters[Int(voter)], house.name, answer, plots[Int(house)].picture.name)
+    :cast_from(picture, voter, house, answer) =>
+      vote(@voters[Int(voter)], house.name, answer, picture.name)
+    :withdraw(voter, house) => @voters[Int(voter)].delete("/buildings/{house.name}/vote")
+    :give(house, answer) => rule(@val, house.name, answer, plots[Int(house)].picture.name)
+    :give_from(picture, house, answer) => rule(@val, house.name, answer, picture.name)
+    :lift(house) => @val.delete("/buildings/{house.name}/ruling")
+    :move(house, spot) =>
+      admin().post("/buildings", scene.with_move(scene.batch([line(house.name, spot)])))
+    :add(spot) => admin().post("/buildings", scene.batch([line(code_at(plots.size), spot)]))
+    :record(picture, survey) =>
+      record(@cora, picture.name, survey.reason, survey.named().map(square => square.name))
+    :crash => {
+      kill()
+      start([])
+      return "restarted"
+    }
+  })
 }
 
 // Most houses begin with two votes that agree, or few ranges would ever part, and some with a
@@ -227,8 +371,8 @@ fn line(house: House, spot: Spot) -> Text {
 test "the server agrees with a plain model" (seed: u32, steps: Steps) {
   set_time_limit(5m)
   with_server(() => {
-    voters = Voter.all.map(voter => join(voter.name, :volunteer))
-    val = join("val", :validator)
+    team = Team()
+    (voters, val) = (team.voters, team.val)
     var rng = random.new(seed), plots = List<Plot>()
     for house in House.all {
       spot = Spot {
@@ -237,7 +381,7 @@ test "the server agrees with a plain model" (seed: u32, steps: Steps) {
         square: Square.all[rng.below(Square.all.size)],
       }
 
-      register([line(house, spot)])
+      register([line(house.name, spot)])
       answers: [Answer?; 6] = [none, :obscured, :undamaged, :major, :destroyed, :destroyed]
       first = answers[rng.below(answers.size)]
       votes = [first, if rng.below(6) == 0 { none } else { first }, none]
@@ -252,41 +396,19 @@ test "the server agrees with a plain model" (seed: u32, steps: Steps) {
     }
 
     expect_same_reports(plots)
+    var world = World { plots }
     for step in steps {
-      match step {
-        :cast(voter, house, answer) => {
-          plots[Int(house)].votes[Int(voter)] = answer
-          expect vote(voters[Int(voter)], house.name, answer).status() == 200
-        }
-        :withdraw(voter, house) => {
-          plots[Int(house)].votes[Int(voter)] = none
-          expect voters[Int(voter)].delete("/buildings/{house.name}/vote").status() == 200
-        }
-        :give(house, answer) => {
-          plots[Int(house)].ruling = answer
-          expect rule(val, house.name, answer).status() == 200
-        }
-        :lift(house) => {
-          plots[Int(house)].ruling = none
-          expect val.delete("/buildings/{house.name}/ruling").status() == 200
-        }
-        :move(house, spot) => {
-          plots[Int(house)].spot = spot
-          scene.move([line(house, spot)])
-        }
-        :crash => {
-          kill()
-          start([])
-        }
-      }
+      replied = team.send(step, world.plots)
+      expect replied == world.apply(step)
 
-      expect scene.column(val.get("/buildings"), "verdict")
-        == plots.map(plot => plot.verdict()).join(" ")
-      expect_same_queues(val, plots)
+      listed = val.get("/buildings")
+      expect scene.column(listed, "verdict") == world.plots.map(plot => plot.verdict()).join(" ")
+      expect scene.column(listed, "picture") == world.plots.map(plot => plot.picture.name).join(" ")
+      expect_same_queues(val, world.plots)
     }
 
-    expect_same_reports(plots)
-    for house in House.all { expect_same_evidence(voters, house, plots[Int(house)]) }
+    expect_same_reports(world.plots)
+    for at, plot in world.plots { expect_same_evidence(voters, code_at(at), plot) }
   })
 }
 
@@ -325,7 +447,7 @@ test "a queue that's read while a vote and a move are saved is the queue of one 
     at = Spot { district: :east, village: :bazar, square: :s1 }
     spots = [Spot { ..at, district: :hill }, at, Spot { ..at, square: :s2 }]
     spots_after = [Spot { ..at, district: :north, square: :s3 }, spots[1], spots[2]]
-    for number, spot in spots { register([line(House.all[number], spot)]) }
+    for number, spot in spots { register([line(code_at(number), spot)]) }
     ann = join("ann", :volunteer)
     expect vote(join("bo", :volunteer), "h1", :destroyed).status() == 200
 
@@ -340,7 +462,7 @@ test "a queue that's read while a vote and a move are saved is the queue of one 
 
     replies = simulate(only: [], () => tasks.map_index(4, task => match task {
       0 => vote(ann, "h1", :destroyed)
-      1 => admin().post("/buildings", scene.with_move(scene.batch([line(:h0, spots_after[0])])))
+      1 => admin().post("/buildings", scene.with_move(scene.batch([line("h0", spots_after[0])])))
       else => admin().get("/queue")
     }))
 
