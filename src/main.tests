@@ -306,14 +306,19 @@ fn summary(shown: Reply, building: Str, evidence: Str) -> Text {
   "{shown.text_at("{building}picture")} {shown.text_at("{building}verdict")} {counts} {ruling}"
 }
 
+fn earlier_summaries(shown: Reply) -> List<Text> {
+  List.filled_by(
+    shown.int_at("earlier.size"),
+    at => summary(shown, "earlier.{at}.", "earlier.{at}."),
+  )
+}
+
 fn expect_same_evidence(voters: [TestClient], code: Str, plot: Plot) {
   for at, voter in voters {
     shown = voter.get("/buildings/{code}")
     expect shown.json_at("my_vote") == json.encode(plot.votes[at])
     expect summary(shown, "building.", "") == plot.summary()
-    expect plot.earlier == List.filled_by(shown.int_at("earlier.size"), entry => {
-      summary(shown, "earlier.{entry}.", "earlier.{entry}.")
-    })
+    expect earlier_summaries(shown) == plot.earlier
   }
 }
 
@@ -469,5 +474,98 @@ test "a queue that's read while a vote and a move are saved is the queue of one 
     expect replies.map(reply => reply.status()) == [200, 200, 200, 200]
     for reply in replies[2..] { expect possible.has(reply.json_at("items")) }
     expect admin().get("/queue").json_at("items") == possible[3]
+  })
+}
+
+// ## Pictures that overlap other requests
+
+fn in_square(square: Square) -> Spot { Spot { district: :east, village: :bazar, square } }
+
+const of_two_squares = Survey { reason: :aftershock, squares: [true, true, false, false] }
+
+// h0 and h1 are in the two squares, and h2 is outside. One more vote would grade h0, and h1 is
+// destroyed only by its ruling.
+fn before_a_picture(team: Team) -> World {
+  var world = World { plots: [Square.s1, :s2, :s3].map(square => Plot { spot: in_square(square) }) }
+  for at, plot in world.plots { register([line(code_at(at), plot.spot)]) }
+  steps: List<Step> = [
+    :cast(:ann, :h0, :undamaged),
+    :cast(:ann, :h1, :minor),
+    :cast(:bo, :h1, :minor),
+    :give(:h1, :destroyed),
+  ]
+  for step in steps {
+    replied = team.send(step, world.plots)
+    expect replied == world.apply(step)
+  }
+
+  world
+}
+
+// Returns each building's summary and its earlier ones, in the order of their codes.
+fn World.records(self) -> List<List<Text>> { @plots.map(plot => [plot.summary()] + plot.earlier) }
+
+fn saved_records() -> List<List<Text>> {
+  scene.column(admin().get("/buildings"), "code").words().map(code => {
+    shown = admin().get("/buildings/{code}")
+    [summary(shown, "building.", "")] + earlier_summaries(shown)
+  })
+}
+
+const rivals: List<Step> = [
+  :cast_from(:first, :bo, :h0, :undamaged),
+  :cast_from(:p1, :bo, :h0, :undamaged),
+  :give_from(:first, :h1, :major),
+  :withdraw(:ann, :h0),
+  :lift(:h1),
+  :add(in_square(:s1)),
+  :move(:h2, in_square(:s1)),
+  :move(:h0, in_square(:s3)),
+  :record(:p1, of_two_squares),
+  :record(:p1, Survey { reason: :aftershock, squares: [false, false, true, false] }),
+  :record(:p2, Survey { reason: :clearer, squares: [true, true, true, false] }),
+]
+
+test "a picture and a request that overlaps it are saved or refused as if one came first" {
+  set_time_limit(5m)
+  steps: List<Step> = [:record(:p1, of_two_squares), each(rivals)]
+  with_server(() => {
+    team = Team()
+    world = before_a_picture(team)
+
+    // The building that's added last shows which picture is s1's latest.
+    last = Step.add(in_square(:s1))
+    possible = [[0, 1], [1, 0]].map(order => {
+      var after = copy world, replies: List<Text> = ["", ""]
+      for at in order { replies[at] = after.apply(steps[at]) }
+      _ = after.apply(last)
+      (replies, after.records())
+    })
+
+    // One account's writes take turns anyway, so a second picture is the admin's.
+    teams = [copy team, Team { ..copy team, cora: admin() }]
+    replies = simulate(only: [], () => {
+      tasks.map_index(2, at => teams[at].send(steps[at], world.plots))
+    })
+
+    register([line("z", in_square(:s1))])
+    expect possible.has((replies, saved_records()))
+  })
+}
+
+test "whatever fails, a picture is recorded once, for all of its squares or for none" {
+  set_time_limit(5m)
+  with_server(() => {
+    team = Team()
+    before = before_a_picture(team)
+    var after = copy before
+    expected = after.record(:p1, of_two_squares)
+
+    reply = simulate(() => record(team.cora, "p1", :aftershock, ["s1", "s2"]))
+    saved = saved_records()
+    expect saved == after.records() or (saved == before.records() and reply.end is not :status(200))
+
+    expect team.send(:record(:p1, of_two_squares), before.plots) == expected
+    expect saved_records() == after.records()
   })
 }
