@@ -151,5 +151,14 @@ pub Migrations is db.Schema {
     ),
     db_rules.on_update("earlier_is_never_changed", "earlier", "false"),
     db_rules.on_delete("earlier_is_never_deleted", "earlier", "false"),
+    // So a picture never narrows a range, or changes its low end.
+    db_rules.on_update(
+      "picture_only_reopens",
+      "building",
+      """
+        new.picture = old.picture or new.verdict = old.verdict
+          or (new.verdict = 'unseen' and old.verdict <> 'destroyed')
+        """,
+    ),
   ]
 }

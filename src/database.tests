@@ -53,6 +53,34 @@ test "the database refuses any change to a building's earlier pictures" {
   })
 }
 
+// Gives the building a new picture, with no votes but one ruling or none.
+fn is_picture_refused(building: Str, ruling: Text?) -> Bool {
+  is_refused("""
+    with set_aside as (delete from vote where building = {building}),
+    ruled as (
+      insert into ruling select {building}, {ruling}, 'ann', now() where {ruling}::text is not null)
+    update building set picture = 'p', verdict = coalesce({ruling}, 'unseen') where code = {building}
+    """)
+}
+
+test "the database refuses a picture that would narrow a range, or change its low end" {
+  with_server(() => {
+    register(["fallen d v s", "standing d v s", "new d v s"])
+    for voter in [join("ann", :volunteer), join("bo", :volunteer)] {
+      _ = vote(voter, "fallen", :destroyed)
+      _ = vote(voter, "standing", :minor)
+    }
+
+    expect is_picture_refused("fallen", none)
+    expect is_picture_refused("standing", "destroyed")
+    expect is_picture_refused("new", "minor")
+
+    expect not is_picture_refused("fallen", "destroyed")
+    expect not is_picture_refused("standing", none)
+    expect not is_picture_refused("new", none)
+  })
+}
+
 // ## A database from when one vote was enough
 
 const old_steps = 6
