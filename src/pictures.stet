@@ -13,8 +13,8 @@ import ./reopening { Reason, reopens, sets_aside }
 import ./verdict { Answer, Verdict }
 
 pub fn add_routes(edit router: http.Router<access.Identity>) {
-  // 1,000 of the longest codes don't fit in the usual body.
-  router.with(http.Options { max_body: 1_000_000 }, group => {
+  // 1,000 of the longest codes don't fit in the usual body, and a million buildings take minutes.
+  router.with(http.Options { max_body: 1_000_000, time_limit: 10m }, group => {
     group.change("POST /pictures", record_picture)
   })
 }

@@ -11,14 +11,15 @@ PORTS = [int(os.environ["PORT"]), int(os.environ["PORT"]) + 1]
 BATCH = 5000
 
 
-def call(method, path, body=None, token=ADMIN, copy=0, status=200):
-    connection = http.client.HTTPConnection("127.0.0.1", PORTS[copy], timeout=60)
+def call(method, path, body=None, token=ADMIN, copy=0, status=200, patience=60):
+    """`status` is the one that's expected, or a tuple of them."""
+    connection = http.client.HTTPConnection("127.0.0.1", PORTS[copy], timeout=patience)
     headers = {"authorization": f"Bearer {token}", "content-type": "application/json"}
     connection.request(method, path, None if body is None else json.dumps(body), headers)
     reply = connection.getresponse()
     text = reply.read()
     connection.close()
-    assert reply.status == status, (method, path, reply.status, text[:300])
+    assert reply.status in (status if isinstance(status, tuple) else [status]), (method, path, reply.status, text[:300])
     return json.loads(text) if reply.getheader("content-type", "").startswith("application/json") else text
 
 
