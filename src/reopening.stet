@@ -66,11 +66,7 @@ pub proof fn only_new_evidence_clears_a_shaken_building(
   spec after = reach(votes, ruling_kept(:aftershock, before, old_ruling))
   claim if after is :undamaged | :minor | :major { reach(fresh, none) == after }
 
-  prove every answer: Answer {
-    votes.count(vote => vote == answer)
-      == left.count(vote => vote == answer) + fresh.count(vote => vote == answer)
-  }
-
+  // So the old votes can only count against any other answer.
   prove every answer: Answer {
     answer == :destroyed or left.count(vote => vote == answer) == 0
   }
