@@ -1,7 +1,11 @@
 # Notes
 
 ## Open questions
-None.
+- **Should anyone be able to see another account's work list?** The ticket for `not_voted_by` lets
+  whoever can list buildings use it, and doesn't limit the name. But what's missing from ann's list is
+  what she voted on, and a building's count of `votes` then often gives her answer. That breaks rule 8,
+  so an account can only name itself, and the admin can name nobody. To let coordinators follow a
+  volunteer's work, rule 8 would have to change first.
 
 ## Rules that must always hold
 1. A place that nobody has seen never looks undamaged.
@@ -29,6 +33,8 @@ None.
 17. A vote or a ruling is only saved if it names the building's picture. One that a picture has set
     aside never counts again.
 18. An entry in a building's `earlier` never changes.
+19. A volunteer's work list never has a building on which their vote counts.
+20. A volunteer who votes while they go through its pages misses no building, and gets none twice.
 
 ## Other rules
 - A range covers registered buildings only.
@@ -55,6 +61,10 @@ None.
 - A `picture` that's null or isn't a code gets 400. One that was never recorded is stale like any other.
 - Votes cast under a ruling are kept, and count again if it's lifted, unless a picture has set them
   aside. Any validator may lift it.
+- `not_voted_by` gets the same 403 for every name but the caller's own, whether or not an account has
+  it. An empty one gets 400, though the other filters take that as no filter.
+- Each page of a work list is as things stood when it was read. A building that comes back after its
+  page has been passed is there the next time through.
 - An account's votes and rulings stay when it's given a new role or token. A read that's under way
   may still be answered.
 - Everyone who's signed in can see who gave a ruling, and when. One that replaces another has its own time.
