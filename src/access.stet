@@ -36,7 +36,7 @@ pub type SignedInCoordinator = verbs.HasRole<Identity, 2>
 expect Int(Role.coordinator) == 2
 
 // Who signed in, and by which stored token. The admin has none.
-pub type Identity { name: Text, token_hash: [u8; 32]? }
+pub type Identity { pub readonly name: Text, token_hash: [u8; 32]? }
 
 data TokenOwner is Row { name: Text, role: Role }
 
@@ -162,6 +162,18 @@ Votes is tables.OfMember {
 }
 
 pub fn own_votes(caller: SignedIn<Identity>) -> sql.Rows<Votes> { Votes.readable(caller.owner()) }
+
+// The votes of the account that a request names. Even which buildings they're on is a secret, so it
+// has to be the caller's. The refusal doesn't depend on the account, or on whether there is one.
+pub fn votes_of(caller: SignedIn<Identity>, name: Code) -> sql.Rows<Votes> {
+  claim fails == (name != caller.id.name)
+
+  if name != caller.id.name {
+    fail error.forbidden("you can only name your own account", code: "not_your_account")
+  }
+
+  own_votes(caller)
+}
 
 pub fn votes_to_cast(by: Writer) -> sql.Writable<Votes> { Votes.writable(by.caller.owner()) }
 

@@ -17,11 +17,17 @@ fn outsiders() -> List<TestClient> {
   [cy, join("val", :validator), join("cora", :coordinator), admin(), anonymous()]
 }
 
+// A query string isn't tried unless it's listed. These name both voters, and then two outsiders.
+fn work_lists() -> List<Text> {
+  ["ann", "zed", "cy", "val"].map(name => "/buildings?not_voted_by={name}")
+}
+
 test "nobody else can tell which volunteer cast a vote" {
   set_time_limit(5m)
   two_worlds.run(with_server, worlds => {
     register(["b1 d v s", "b2 d v s"])
     (ann, zed) = (join("ann", :volunteer), join("zed", :volunteer))
+    worlds.also_get(work_lists())
     _ = worlds.secretly_either(
       owner: ann,
       outsiders: outsiders(),
@@ -38,6 +44,7 @@ test "nobody else can tell which of two volunteers gave which answer, even under
   two_worlds.run(with_server, worlds => {
     register(["b1 d v s", "b2 d v s"])
     (ann, zed) = (join("ann", :volunteer), join("zed", :volunteer))
+    worlds.also_get(work_lists())
     _ = worlds.secretly_either(
       owner: ann,
       outsiders: outsiders(),
@@ -60,6 +67,7 @@ test "nobody else can tell who cast a vote that a picture has set aside" {
   two_worlds.run(with_server, worlds => {
     register(["b1 d v s"])
     (ann, zed) = (join("ann", :volunteer), join("zed", :volunteer))
+    worlds.also_get(work_lists())
     _ = worlds.secretly_either(
       owner: ann,
       outsiders: outsiders(),

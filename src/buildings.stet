@@ -136,19 +136,37 @@ data Filter is http.Query {
   verdict: Verdict? = none,
 }
 
+// This is apart from Filter so that an empty name is refused, and doesn't list every building.
+data WorkList { not_voted_by: Code? = none }
+WorkList is http.Query { null_is_none = false }
+
 fn list_buildings(
-  _: SignedIn<access.Identity>,
+  caller: SignedIn<access.Identity>,
   filter: Filter,
+  work: WorkList,
   paging: owned.Wanted<500>,
 ) -> Page<Building> {
-  in_turn(:list, () => db.page<Building>(matching(filter), "code", paging.page()))
+  // The harm: someone is sent a list for another account, and learns what that has voted on.
+  claim if succeeds and work.not_voted_by is some(name) { name == caller.id.name }
+
+  var voted: sql.Rows<access.Votes>? = none
+  if work.not_voted_by is some(name) { voted = access.votes_of(caller, name) }
+
+  // A page starts after a code, so a vote on an earlier building doesn't shift it.
+  in_turn(:list, () => db.page<Building>(matching(filter, voted), "code", paging.page()))
 }
 
-fn matching(filter: Filter) -> sql.Rows<access.Buildings> {
+fn matching(filter: Filter, voted: sql.Rows<access.Votes>?) -> sql.Rows<access.Buildings> {
   var rows = access.buildings()
   if filter.district is some(district) { rows = rows.where("district = {district}") }
   if filter.village is some(village) { rows = rows.where("village = {village}") }
   if filter.square is some(square) { rows = rows.where("square = {square}") }
   if filter.verdict is some(wanted) { rows = rows.where("verdict = {wanted}") }
+
+  // A vote that's withdrawn or set aside is deleted, so every one that's stored counts.
+  if voted is some(votes) {
+    rows = rows.where("not exists (select 1 from {votes} vote where vote.building = building.code)")
+  }
+
   rows
 }
