@@ -163,9 +163,13 @@ fn matching(filter: Filter, voted: sql.Rows<access.Votes>?) -> sql.Rows<access.B
   if filter.square is some(square) { rows = rows.where("square = {square}") }
   if filter.verdict is some(wanted) { rows = rows.where("verdict = {wanted}") }
 
-  // A vote that's withdrawn or set aside is deleted, so every one that's stored counts.
+  // A vote that's withdrawn or set aside is deleted, so every one that's stored counts. The
+  // `offset 0` makes Postgres look up each building's vote by its key. Left to plan a join, it may
+  // take a busy volunteer for a new one, and go through all of their votes for every building.
   if voted is some(votes) {
-    rows = rows.where("not exists (select 1 from {votes} vote where vote.building = building.code)")
+    rows = rows.where(
+      "not exists (select 1 from {votes} vote where vote.building = building.code offset 0)"
+    )
   }
 
   rows
