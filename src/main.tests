@@ -64,6 +64,16 @@ fn Plot.summary(self) -> Text {
   "{@picture.name} {@verdict()} {counts} {@ruling?.name else "no ruling"}"
 }
 
+// The filters that it passes, as they're written in a query.
+fn Plot.filters(self) -> List<Text> {
+  [
+    "&district={@spot.district.name}",
+    "&village={@spot.village.name}",
+    "&square={@spot.square.name}",
+    "&verdict={@verdict()}",
+  ]
+}
+
 // Returns whether it's reopened.
 fn Plot.take_picture(edit self, picture: Picture, reason: Reason) -> Bool {
   @earlier.insert(0, @summary())
@@ -322,6 +332,41 @@ fn expect_same_evidence(voters: [TestClient], code: Str, plot: Plot) {
   }
 }
 
+fn work_of(plots: [Plot], voter: Voter, passes: fn(Plot) -> Bool) -> List<Text> {
+  var codes = List<Text>()
+  for at, plot in plots {
+    if plot.votes[Int(voter)] is none and passes(plot) { codes.push(code_at(at)) }
+  }
+
+  codes
+}
+
+// Returns the codes on every page of a work list, two at a time, and calls `on_page` with each
+// page's before it asks for the next.
+fn read_work(client: TestClient, voter: Voter, filters: Str, on_page: fn([Text])) -> List<Text> {
+  var codes = List<Text>(), after = ""
+  loop {
+    page = client.get("/buildings?not_voted_by={voter.name}{filters}&limit=2&after={after}")
+    shown = scene.column(page, "code").words().map(code => Text(code))
+    on_page(shown)
+    codes.extend(shown)
+    after = json.parse(page.body).at("next").opt_text() else return codes
+    expect shown.size == 2
+  }
+}
+
+// Each building's place and verdict are tried as filters, first one at a time and then together.
+fn expect_same_work(client: TestClient, voter: Voter, plots: [Plot]) {
+  var tried = Set<List<Text>>()
+  for plot in plots {
+    for filters in plot.filters().map(filter => List.filled(1, filter)) + [plot.filters()] {
+      if not tried.add(filters) { continue }
+      expect read_work(client, voter, filters.join(""), _ => {})
+        == work_of(plots, voter, other => filters.all(filter => other.filters().has(filter)))
+    }
+  }
+}
+
 // ## The tests
 
 fn line(code: Str, spot: Spot) -> Text {
@@ -410,9 +455,14 @@ test "the server agrees with a plain model" (seed: u32, steps: Steps) {
       expect scene.column(listed, "verdict") == world.plots.map(plot => plot.verdict()).join(" ")
       expect scene.column(listed, "picture") == world.plots.map(plot => plot.picture.name).join(" ")
       expect_same_queues(val, world.plots)
+      for voter in Voter.all {
+        work = voters[Int(voter)].get("/buildings?not_voted_by={voter.name}")
+        expect scene.column(work, "code") == work_of(world.plots, voter, _ => true).join(" ")
+      }
     }
 
     expect_same_reports(world.plots)
+    expect_same_work(voters[Int(Voter.bo)], :bo, world.plots)
     for at, plot in world.plots { expect_same_evidence(voters, code_at(at), plot) }
   })
 }
