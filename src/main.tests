@@ -619,3 +619,59 @@ test "whatever fails, a picture is recorded once, for all of its squares or for 
     expect saved_records() == after.records()
   })
 }
+
+// ## Work lists that are read while their volunteer works
+
+// For each page, the volunteer votes on some of its buildings, and maybe on one that's anywhere.
+data Visit { on_page: [Bool; 2], elsewhere: House? }
+
+test "a volunteer who votes between pages misses no building, and gets none twice" (
+  visits: [Visit; 5],
+) {
+  with_server(() => {
+    for house in House.all { register([line(house.name, in_square(:s1))]) }
+    ann = join("ann", :volunteer)
+    var voted = Set<Text>(), pages = 0
+    shown = read_work(ann, :ann, "", page => {
+      expect page.all(code => not voted.has(code))
+      var chosen = List<Text>()
+      for at, code in page {
+        if visits[pages].on_page[at] { chosen.push(code) }
+      }
+
+      if visits[pages].elsewhere is some(house) { chosen.push(house.name) }
+      for code in chosen { expect vote(ann, code, :minor).status() == 200 }
+      voted.extend(chosen)
+      pages += 1
+    })
+
+    expect Set.of(shown).size == shown.size
+    expect House.all.all(house => shown.has(house.name) or voted.has(house.name))
+  })
+}
+
+// The picture brings back h0 and h1 together, and the vote takes out h2.
+test "a work list that's read while a vote and a picture are saved is the list of one moment" {
+  set_time_limit(5m)
+  with_server(() => {
+    team = Team()
+    world = before_a_picture(team)
+    steps: List<Step> = [:cast(:ann, :h2, :minor), :record(:p1, of_two_squares)]
+    possible = [steps[..0], steps[..1], steps[1..], steps[..]].map(saved => {
+      var after = copy world
+      for step in saved { _ = after.apply(step) }
+      work_of(after.plots, :ann, _ => true).join(" ")
+    })
+
+    ann = team.voters[Int(Voter.ann)]
+    lists = simulate(only: [], () => tasks.map_index(3, task => {
+      if steps.get(task) is some(step) { _ = team.send(step, world.plots) }
+      scene.column(ann.get("/buildings?not_voted_by=ann"), "code")
+    }))
+
+    // Each of the first two was read after its own write had been answered.
+    expect lists[0] == possible[1] or lists[0] == possible[3]
+    expect lists[1] == possible[2] or lists[1] == possible[3]
+    expect possible.has(lists[2])
+  })
+}

@@ -35,7 +35,7 @@ def wait_for_more_reads_than(count):
         time.sleep(0.05)
 
 
-def flood(path, token):
+def flood(path, token, others_path=None):
     with ThreadPoolExecutor(FLOOD + 1) as pool:
         with reads_held_up():
             reads = [pool.submit(call, "GET", path, token=token) for _ in range(FLOOD)]
@@ -44,7 +44,7 @@ def flood(path, token):
 
             # Someone else can still start the same read, and can still write.
             taken = reads_under_way()
-            reads.append(pool.submit(call, "GET", path))
+            reads.append(pool.submit(call, "GET", others_path or path))
             wait_for_more_reads_than(taken)
             join("newcomer", "volunteer")
             assert not any(read.done() for read in reads), path
@@ -57,6 +57,7 @@ with running(copies=1):
     call("POST", "/buildings", {"buildings": [
         {"code": "b", "district": "d", "village": "v", "square": "s", "latitude": 0, "longitude": 0}]})
     flood("/buildings?verdict=disputed", join("ann", "volunteer"))
+    flood("/buildings?not_voted_by=bob", join("bob", "volunteer"), others_path="/buildings")
     val = join("val", "validator")
     for path in ["/queue", "/retakes", "/districts", "/districts/d", "/districts/d/villages",
                  "/districts/d/villages/v", "/squares", "/squares/s"]:
