@@ -166,7 +166,7 @@ pub fn own_votes(caller: SignedIn<Identity>) -> sql.Rows<Votes> { Votes.readable
 // The votes of the account that a request names. Even which buildings they're on is a secret, so it
 // has to be the caller's. The refusal doesn't depend on the account, or on whether there is one.
 pub fn votes_of(caller: SignedIn<Identity>, name: Code) -> sql.Rows<Votes> {
-  claim fails == (name != caller.id.name)
+  claim if name == caller.id.name { own_votes(_) called } else { fails }
 
   if name != caller.id.name {
     fail error.forbidden("you can only name your own account", code: "not_your_account")
