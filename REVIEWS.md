@@ -53,3 +53,58 @@ in README.md or NOTES.md. The most serious come first.
 
 Also, a misspelled filter is ignored. So `GET /buildings?not_voted=ann` gives every building with 200,
 which could pass for a work list.
+
+## 2027-01-07, at b9113e6
+**One bug found.** This review looked where the one above didn't.
+
+### Bug: a large picture makes votes fail in squares that it doesn't name
+**Input.** Register 250,000 buildings in 250 squares, with three votes on each, and 20,000 more in other
+squares and another district. Start two copies. Send one an `aftershock` for the 250 squares. On the
+other, have a single volunteer vote twice a second, each time on a new one of the 20,000. Nobody else
+is calling.
+
+**Right answer.** Each vote gets 200 at once. README.md says what waits for a picture: batches, other
+pictures and votes on its buildings. It only has other requests held up once those have taken a copy's
+connections, which is also the case in gap 2 above. Here, none of those was sent.
+
+**What it did.** The picture took 102 s. A vote at 48 s waited 31 s and got 503, "it may have been
+done", and hadn't been saved. Another waited 13 s, until the picture ended. Those in between got 200.
+It grows with the picture, and in each run below every vote was outside its squares:
+
+| Buildings in the picture | Volunteers | What their votes got |
+|-|-|-|
+| 20,000 | 12 | All 200, after 2 s at worst |
+| 50,000 | 1 | All 200, after 4 s at worst |
+| A million | 3 | 18 in a row got 503. None was answered with 200 for over three minutes |
+| A million, with random 64-character codes | 30 | 153 got 503, and three reads of one building got 504 |
+
+In that last run the picture itself got 503 after its 10 minutes, and wasn't saved. Sent again with
+nobody voting, it took 471 s. The one with short codes took 362 s, where README.md gives 140 s.
+
+### What else was tried
+All of it went through the running program, on Postgres 15. Only the bulk votes and voters were loaded
+by SQL.
+- Upgrading from 950d81b and 531df69, with the old build still taking votes and two new copies starting
+  at once. Then killing the upgrade from 950d81b at eight moments, and starting it again. Every verdict,
+  vote and work list was right afterward, and neither old build would start once it had been replaced.
+- Ending all of the database's sessions 40 times while six volunteers voted, which lost no vote that got
+  200. A dump and a restore, after which the buildings, ranking, queue and retakes were the same.
+- 5,000 random coordinates, and ones such as `-0.0` and `5e-324`, sent twice and read back. Repeated,
+  unknown and mistyped JSON fields, a page's `next` cut short or passed to another copy, and odd paths.
+- Buildings with 5,000 votes each, and with 365 earlier pictures. The queue of a million buildings,
+  with 900 rulings of `obscured` that Postgres's statistics didn't know of, took 0.4 s.
+- 2,000 connections from one account, reading one building, a list or the queue. Another's vote took
+  0.05 s at worst. After 3,000 bad tokens, good ones from the same address still worked.
+
+### For the owner to decide
+Each of these was seen, and could hurt a user. An owner could have wanted it, so it isn't counted as a bug.
+
+1. **A misspelled place looks like one with no damage, or no work left.** With no such district,
+   `GET /buildings?district=d9&verdict=destroyed` gives 200 and no items. So does a work list for an
+   unknown square. NOTES.md says that an unknown place gets 404, as it does on the routes for totals.
+   Should that cover the filters too?
+2. **Lifting a ruling can remove a newer one, and leaves no trace.** Val rules a building minor. After
+   an aftershock, another validator rules it destroyed. Val's `DELETE`, meant for her own, gets 200 and
+   removes theirs, even if its body names the old picture. No reply then shows that there was such a ruling.
+3. **Restoring a backup lets back in someone who was shut out since.** Their old token got 401 before
+   the restore, and cast a vote after it. README.md doesn't tell the admin to replace such tokens again.
