@@ -173,8 +173,20 @@ test "every building that a picture reaches keeps a record of how it stood, newe
 
 data Team { ann: TestClient, bob: TestClient, cy: TestClient, val: TestClient, cora: TestClient }
 
-fn Team.agree(self, building: Str, answer: Answer) {
-  for voter in [@ann, @bob] { expect vote(voter, building, answer).status() == 200 }
+fn Team.new() -> Team {
+  Team {
+    ann: join("ann", :volunteer),
+    bob: join("bob", :volunteer),
+    cy: join("cy", :volunteer),
+    val: join("val", :validator),
+    cora: join("cora", :coordinator),
+  }
+}
+
+fn Team.agree(self, building: Str, answer: Answer, picture: Str? = none) {
+  for voter in [@ann, @bob] {
+    expect vote(voter, building, answer, picture).status() == 200
+  }
 }
 
 fn range_of(district: Str) -> Text { range(admin().get("/districts/{district}"), "district.") }
@@ -291,14 +303,7 @@ fn Team.vote_during_an_aftershock(self) {
 test "squares are reopened after cloud and after an aftershock" {
   set_time_limit(5m)
   with_server(() => {
-    team = Team {
-      ann: join("ann", :volunteer),
-      bob: join("bob", :volunteer),
-      cy: join("cy", :volunteer),
-      val: join("val", :validator),
-      cora: join("cora", :coordinator),
-    }
-
+    team = Team()
     team.grade_under_cloud()
     team.clear_the_cloud()
     team.grade_afresh()
@@ -307,5 +312,60 @@ test "squares are reopened after cloud and after an aftershock" {
     team.lift_a_ruling_that_was_kept()
     team.add_and_move()
     team.vote_during_an_aftershock()
+  })
+}
+
+// ## Buildings that were registered in the wrong square
+
+fn range_of_square(square: Str) -> Text { range(admin().get("/squares/{square}")) }
+
+fn Team.move_into_a_shaken_square(self) {
+  register(["a1 a v s9", "a2 a v s1", "a3 a v s9"])
+  for building in ["a1", "a2"] { @agree(building, :undamaged) }
+  _ = vote(@ann, "a3", :minor)
+  _ = rule(@val, "a3", :destroyed)
+  expect record(@cora, "p1", :aftershock, ["s1"]).status() == 200
+
+  // The second time changes nothing.
+  for _ in 0..2 {
+    scene.move(["a1 a v s1", "a3 a v s1"])
+    expect state("a1") == "unseen p1:" and history("a1") == ["undamaged first: undamaged undamaged"]
+    expect state("a3") == "destroyed p1: ruled destroyed"
+    expect history("a3") == ["destroyed first: minor ruled destroyed"]
+    expect range_of_square("s1") == "1..3"
+    expect column(@ann.get("/buildings?not_voted_by=ann"), "code") == "a1 a2 a3"
+  }
+}
+
+fn Team.move_on_to_calmer_ground(self) {
+  expect refusal(vote(@ann, "a1", :minor)) == "409 stale_picture"
+  @agree("a1", :minor, "p1")
+  expect range_of_square("s1") == "1..2"
+  for line in ["a1 a w s1", "a1 a w s8"] {
+    scene.move([line])
+    expect state("a1") == "minor p1: minor minor" and history("a1").size == 1
+  }
+}
+
+fn Team.move_between_pictured_squares(self) {
+  register(["b1 b v s2", "b2 b v s3", "b3 b v s4"])
+  expect record(@cora, "p2", :aftershock, ["s2", "s3"]).status() == 200
+  @agree("b1", :major, "p2")
+  @agree("b3", :major, "first")
+  expect record(@cora, "p3", :clearer, ["s3", "s4"]).status() == 200
+  expect state("b3") == "major p3: major major"
+
+  scene.move(["b1 b v s3", "b3 b v s3"])
+  expect state("b1") == "major p2: major major" and state("b3") == "unseen p3:"
+  expect history("b3") == ["major p3: major major", "major first: major major"]
+  expect range_of_square("s3") == "0..2"
+}
+
+test "a building is looked at again if it's moved into an aftershock that it missed" {
+  with_server(() => {
+    team = Team()
+    team.move_into_a_shaken_square()
+    team.move_on_to_calmer_ground()
+    team.move_between_pictured_squares()
   })
 }
