@@ -119,6 +119,19 @@ fn World.record(edit self, picture: Picture, survey: Survey) -> Text {
   reply
 }
 
+fn World.move(edit self, house: House, spot: Spot) {
+  edit plot = @plots[Int(house)]
+  for _, (survey, _) in @recorded {
+    missed = survey.named().has(spot.square) and not survey.named().has(plot.spot.square)
+    if missed and survey.reason == :aftershock {
+      _ = plot.take_picture(@latest[Int(spot.square)], :aftershock)
+      break
+    }
+  }
+
+  plot.spot = spot
+}
+
 fn World.grade(edit self, house: House, from: Picture?, change: fn(edit Plot)) -> Text {
   edit plot = @plots[Int(house)]
   if from is some(picture) and picture != plot.picture { return "409 stale_picture" }
@@ -137,7 +150,7 @@ fn World.apply(edit self, step: Step) -> Text {
     :give_from(picture, house, answer) => @grade(house, picture, plot => plot.ruling = answer)
     :lift(house) => @grade(house, none, plot => plot.ruling = none)
     :move(house, spot) => {
-      @plots[Int(house)].spot = spot
+      @move(house, spot)
       `{"registered":1}`
     }
     :add(spot) => {
@@ -415,6 +428,14 @@ fn Team.send(self, step: Step, plots: [Plot]) -> Text {
   })
 }
 
+// Takes each step on the server and in the model, and expects the same reply.
+fn Team.play(self, steps: [Step], edit world: World) {
+  for step in steps {
+    replied = @send(step, world.plots)
+    expect replied == world.apply(step)
+  }
+}
+
 // Most houses begin with two votes that agree, or few ranges would ever part, and some with a
 // ruling. The reports are read before the steps too, so that one which is kept from then would
 // show.
@@ -544,11 +565,7 @@ fn before_a_picture(team: Team) -> World {
     :cast(:bo, :h1, :minor),
     :give(:h1, :destroyed),
   ]
-  for step in steps {
-    replied = team.send(step, world.plots)
-    expect replied == world.apply(step)
-  }
-
+  team.play(steps, edit world)
   world
 }
 
@@ -617,6 +634,91 @@ test "whatever fails, a picture is recorded once, for all of its squares or for 
 
     expect team.send(:record(:p1, of_two_squares), before.plots) == expected
     expect saved_records() == after.records()
+  })
+}
+
+// ## Moves among aftershocks
+
+// In each round, two houses may be graded, then a picture is taken, and then one batch moves both.
+data Round { agreed: [Answer?; 2], ruled: [Answer?; 2], survey: Survey, moved_to: [Square; 2] }
+
+// The harm is judged by when things were sent, and not by the model's rule for moves.
+test "no move leaves a building standing on a word from before its new square's aftershock" (
+  rounds: [Round; 4],
+) {
+  set_time_limit(5m)
+  with_server(() => {
+    team = Team()
+
+    // The last four stay put, so that every square can be pictured.
+    var world = World {
+      plots: [Square.s1, :s2, :s1, :s2, :s3, :s4].map(square => Plot { spot: in_square(square) }),
+    }
+
+    for at, plot in world.plots { register([line(code_at(at), plot.spot)]) }
+    var voted_in = [-1; 2], ruled_in = [-1; 2], shaken_in = [-1; 4]
+    for now, round in rounds {
+      var steps = List<Step>()
+      for at, house in House.all[..2] {
+        if round.agreed[at] is some(answer) {
+          steps.extend([Step.cast(:ann, house, answer), :cast(:bo, house, answer)])
+          voted_in[at] = now
+        }
+
+        if round.ruled[at] is some(answer) {
+          steps.push(:give(house, answer))
+          ruled_in[at] = now
+        }
+      }
+
+      steps.push(:record(Picture.all[now + 1], round.survey))
+      if round.survey.reason == :aftershock {
+        for square in round.survey.named() { shaken_in[Int(square)] = now }
+      }
+
+      team.play(steps, edit world)
+      lines = [0, 1].map(at => line(code_at(at), in_square(round.moved_to[at])))
+      scene.move(lines.map(text => text[..]))
+      for at, square in round.moved_to {
+        shown = admin().get("/buildings/{code_at(at)}")
+        if shown.text_at("building.verdict") is "undamaged" | "minor" | "major" {
+          graded_in = if shown.json_at("ruling") == "null" { voted_in[at] } else { ruled_in[at] }
+          expect graded_in > shaken_in[Int(square)]
+        }
+
+        world.move(House.all[at], in_square(square))
+      }
+    }
+
+    expect saved_records() == world.records()
+  })
+}
+
+const rivals_of_a_move: List<Step> = [
+  :cast_from(:first, :bo, :h2, :undamaged),
+  :give_from(:first, :h2, :major),
+  :give_from(:p1, :h2, :major),
+  :move(:h2, in_square(:s1)),
+  :move(:h2, in_square(:s2)),
+  :move(:h2, in_square(:s4)),
+  :record(:p2, Survey { reason: :aftershock, squares: [true, false, false, false] }),
+]
+
+test "a move into a shaken square and a request that overlaps it act as if one came first" {
+  set_time_limit(5m)
+  steps: List<Step> = [:move(:h2, in_square(:s1)), each(rivals_of_a_move)]
+  with_server(() => {
+    team = Team()
+    var world = before_a_picture(team)
+    team.play([:cast(:ann, :h2, :undamaged), :record(:p1, of_two_squares)], edit world)
+    possible = [[0, 1], [1, 0]].map(order => {
+      var after = copy world, replies: List<Text> = ["", ""]
+      for at in order { replies[at] = after.apply(steps[at]) }
+      (replies, after.records())
+    })
+
+    replies = simulate(only: [], () => tasks.map_index(2, at => team.send(steps[at], world.plots)))
+    expect possible.has((replies, saved_records()))
   })
 }
 
