@@ -1,6 +1,10 @@
 # Notes
 
 ## Open questions
+- **Should buildings that an older build moved into a shaken square be reopened?** The ticket says that
+  saved moves stay as they are, so such a building keeps its old grade. It also does if it's then moved
+  among that aftershock's squares, which is the one exception to rule 21. Moving it out and back
+  reopens it.
 - **Should anyone be able to see another account's work list?** The ticket for `not_voted_by` lets
   whoever can list buildings use it, and doesn't limit the name. But what's missing from ann's list is
   what she voted on, and a building's count of `votes` then often gives her answer. That breaks rule 8,
@@ -10,7 +14,7 @@
 ## Rules that must always hold
 1. A place that nobody has seen never looks undamaged.
 2. Each volunteer has one vote per building, and nobody else can cast or change it. Only a new
-   picture lets someone else end it.
+   picture, or a move into a shaken square, lets someone else end it.
 3. A validator's grade overrides the votes, and only a validator can give one.
 4. A building's verdict always follows from its current votes and ruling, however many people act
    at once.
@@ -35,6 +39,8 @@
 18. An entry in a building's `earlier` never changes.
 19. A volunteer's work list never has a building on which their vote counts.
 20. A volunteer who votes while they go through its pages misses no building, and gets none twice.
+21. After a move, a building is never undamaged, minor or major on a vote or ruling from before an
+    aftershock of its new square.
 
 ## Other rules
 - A range covers registered buildings only.
@@ -52,7 +58,7 @@
 - A batch of buildings is refused whole if one is invalid or two have the same code. Without
   `"move": true`, so is one that gives a known code another place, however slightly it differs.
 - Batches and pictures that arrive together are saved or refused as if one came first.
-- A building that's moved keeps its picture, votes and ruling. Buildings and accounts are never deleted.
+- Buildings and accounts are never deleted.
 - A square's latest picture is the one that was recorded last. A new building takes it even if the
   square has been empty in between.
 - A picture is refused for its form (400) before its code (409), and for that before its squares (404).

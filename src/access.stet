@@ -115,6 +115,8 @@ pub fn coordinator(by: SignedInCoordinator, edit tx: Tx) -> Coordinator {
   Coordinator {}
 }
 
+pub fn admin_as_coordinator(_: Admin) -> Coordinator { Coordinator {} }
+
 // ## Tables
 
 pub type Accounts {}
@@ -147,11 +149,8 @@ pub fn buildings_to_register(_: Admin) -> sql.Writable<Buildings, sql.Everyone> 
 // For saving verdicts. package.stet lets only grading.stet call this.
 pub fn buildings_to_judge() -> sql.Writable<Buildings, sql.Everyone> { Buildings.rows() }
 
-pub fn buildings_to_reopen(
-  _: Coordinator,
-  squares: [Code],
-) -> sql.Writable<Buildings, sql.Everyone> {
-  Buildings.rows().where("square = any({squares})")
+pub fn buildings_to_reopen(_: Coordinator) -> sql.Writable<Buildings, sql.Everyone> {
+  Buildings.rows()
 }
 
 pub type Votes {}
@@ -229,6 +228,17 @@ pub fn latest_pictures() -> sql.Rows<LatestPictures> { LatestPictures.rows().rea
 
 pub fn latest_pictures_to_set(_: Coordinator) -> sql.Writable<LatestPictures, sql.Everyone> {
   LatestPictures.rows()
+}
+
+// Has a row for each square that each aftershock named.
+pub type Aftershocks {}
+
+Aftershocks is tables.Shared { name = "aftershock" }
+
+pub fn aftershocks() -> sql.Rows<Aftershocks> { Aftershocks.rows().read_only() }
+
+pub fn aftershocks_to_add(_: Coordinator) -> sql.Writable<Aftershocks, sql.Everyone> {
+  Aftershocks.rows()
 }
 
 // How each building stood as each of its pictures was replaced. It has no voters' names.

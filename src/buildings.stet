@@ -6,9 +6,11 @@ import sql { Row }
 import server/db { Page, Tx }
 import server/http { SignedIn }
 import server/owned
+import server/row
 import server/verbs { Verbs }
 import ./access { Admin }
 import ./code { Code }
+import ./pictures
 import ./turns { in_turn }
 import ./verdict { Verdict }
 
@@ -73,14 +75,32 @@ fn as_new(sites: [Site]) -> sql.Rows<NewBuilding> {
     """
 }
 
-// A building that's moved keeps its verdict and its picture.
+// A building that's moved keeps its verdict and its picture, unless an aftershock has named its new
+// square and not the one that it leaves.
 fn add_or_move(admin: Admin, edit tx: Tx, sites: [Site]) {
-  tx.execute("""
+  // This locks the others too, so that no batch changes their squares before they're looked at.
+  if place(admin, edit tx, sites, "building.square = excluded.square") == sites.size { return }
+
+  shaken = row.required(tx.one<List<Code>>("""
+    select array(
+      select code from {access.buildings_to_register(admin)} join {as_new(sites)} sent using (code)
+      where building.code = any({sites.map(site => site.code)}) and exists (
+        select picture from {access.aftershocks()} entered where entered.square = sent.square
+        except select picture from {access.aftershocks()} felt where felt.square = building.square))
+    """))
+  _ = place(admin, edit tx, sites, "building.square <> excluded.square")
+  if not shaken.is_empty() { pictures.shake(admin, edit tx, shaken) }
+}
+
+// Adds the new buildings, and moves the known ones that pass `only`. Returns how many that makes.
+fn place(admin: Admin, edit tx: Tx, sites: [Site], only: sql.Fragment<Site>) -> Int {
+  tx.execute_and_count("""
     insert into {access.buildings_to_register(admin)}
       (code, district, village, square, latitude, longitude, picture)
     select * from {as_new(sites)} sent
     on conflict (code) do update set district = excluded.district, village = excluded.village,
       square = excluded.square, latitude = excluded.latitude, longitude = excluded.longitude
+    where {only}
     """)
 }
 

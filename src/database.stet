@@ -160,5 +160,16 @@ pub Migrations is db.Schema {
           or (new.verdict = 'unseen' and old.verdict <> 'destroyed')
         """,
     ),
+    // An older build would move a building into a shaken square as it is, so it mustn't start.
+    db.step(
+      "create_aftershock",
+      """
+        create table aftershock (
+          square text collate "C" not null,
+          picture text not null references picture,
+          primary key (square, picture));
+        insert into aftershock select unnest(squares), code from picture where reason = 'aftershock'
+        """,
+    ).block_rollback(),
   ]
 }

@@ -153,3 +153,31 @@ test "the upgrade finishes, whenever a copy of the older build saves a grade fro
     expect vote(join("bob", :volunteer), "p", :undamaged).text_at("verdict") == "undamaged"
   })
 }
+
+// ## A database from when a move never reopened a building
+
+const steps_before_aftershocks = 18
+
+// Building `moved` was moved into s1 after its aftershock.
+const pictured_rows: Sql = """
+  with accounts as (insert into account values ('val', 'validator')),
+  pictures as (
+    insert into picture values ('p1', 'aftershock', array['s1', 's2'], 0), ('p2', 'clearer', array['s3'], 0)),
+  latest as (insert into latest_picture values ('s1', 'p1'), ('s2', 'p1'), ('s3', 'p2')),
+  buildings as (
+    insert into building values
+      ('a', 'd', 'v', 's9', 0, 0, 'minor', 'first'), ('b', 'd', 'v', 's9', 0, 0, 'minor', 'first'),
+      ('c', 'd', 'v', 's1', 0, 0, 'minor', 'p1'), ('moved', 'd', 'v', 's1', 0, 0, 'minor', 'first')
+    returning code)
+  insert into ruling select code, 'minor', 'val', now() from buildings
+  """
+
+test "an aftershock from before the upgrade counts for a new move, and not for one that's saved" {
+  steps = Migrations.steps[..steps_before_aftershocks] + [db.step("old_rows", pictured_rows)]
+  test_db.run(main.main, steps, autostart: false, () => {
+    upgrade()
+    scene.move(["a d v s2", "b d v s3", "c d v s2", "moved d v s1"])
+    expect column(admin().get("/buildings"), "verdict") == "unseen minor minor minor"
+    expect column(admin().get("/buildings"), "picture") == "p1 first p1 first"
+  })
+}

@@ -6,7 +6,7 @@ import server/db { Tx }
 import server/http
 import server/row
 import server/verbs { Verbs }
-import ./access { Coordinator, SignedInCoordinator }
+import ./access { Admin, Coordinator, SignedInCoordinator }
 import ./buildings { first_picture }
 import ./code { Code }
 import ./reopening { Reason, reopens, sets_aside }
@@ -41,31 +41,58 @@ fn record_picture(caller: SignedInCoordinator, edit tx: Tx, sent: Picture) -> Ou
     fail error.conflict("another picture has that code", code: "known_picture")
   }
 
-  outcome = replace_picture(by, edit tx, picture)
-  tx.insert(access.pictures_to_record(by), Recorded { picture, outcome })
+  rows = access.buildings_to_reopen(by).where("square = any({picture.squares})")
+  outcome = lock_and_count(edit tx, rows, picture)
+  save(by, edit tx, Recorded { picture, outcome })
+  take_latest_picture(by, edit tx, rows, picture.reason)
+  outcome
+}
+
+type Buildings = sql.Writable<access.Buildings, sql.Everyone>
+data Reached is Row { squares: Int, outcome: Outcome }
+
+// This is the lock that a vote or a ruling takes, so each comes wholly before or wholly after.
+fn lock_and_count(edit tx: Tx, rows: Buildings, picture: Picture) -> Outcome {
+  reached = row.required(tx.one<Reached>("""
+    select count(distinct square) as squares,
+      count(*) filter (where verdict = any({reopened_by(picture.reason)}::text[])) as reopened
+    from (select square, verdict from {rows} order by code for no key update) locked
+    """))
+  if reached.squares < picture.squares.size { fail error.not_found("a square has no building") }
+  reached.outcome
+}
+
+fn reopened_by(reason: Reason) -> List<Verdict> {
+  Verdict.all.filter(before => reopens(reason, before))
+}
+
+fn save(by: Coordinator, edit tx: Tx, recorded: Recorded) {
+  picture = recorded.picture
+  tx.insert(access.pictures_to_record(by), recorded)
   tx.execute("""
     insert into {access.latest_pictures_to_set(by)} (square, picture)
     select unnest({picture.squares}::text[]), {picture.code}
     on conflict (square) do update set picture = excluded.picture
     """)
-  outcome
+
+  if picture.reason == :aftershock {
+    tx.execute("""
+      insert into {access.aftershocks_to_add(by)} (square, picture)
+      select unnest({picture.squares}::text[]), {picture.code}
+      """)
+  }
 }
 
-data Reached is Row { squares: Int, outcome: Outcome }
+// Does what an aftershock does to buildings that have just been moved into one, and are locked.
+pub fn shake(admin: Admin, edit tx: Tx, codes: [Code]) {
+  by = access.admin_as_coordinator(admin)
+  rows = access.buildings_to_reopen(by).where("code = any({codes})")
+  take_latest_picture(by, edit tx, rows, :aftershock)
+}
 
-// A square may have any number of buildings, so they're changed in SQL, and never read.
-fn replace_picture(by: Coordinator, edit tx: Tx, picture: Picture) -> Outcome {
-  rows = access.buildings_to_reopen(by, picture.squares)
-  reopened = Verdict.all.filter(before => reopens(picture.reason, before))
-
-  // This is the lock that a vote or a ruling takes, so each comes wholly before or wholly after.
-  reached = row.required(tx.one<Reached>("""
-    select count(distinct square) as squares,
-      count(*) filter (where verdict = any({reopened}::text[])) as reopened
-    from (select square, verdict from {rows} order by code for no key update) locked
-    """))
-  if reached.squares < picture.squares.size { fail error.not_found("a square has no building") }
-
+// Gives each building its square's latest picture, and sets aside what `reason` calls for. A square
+// may have any number of buildings, so they're changed in SQL, and never read.
+fn take_latest_picture(by: Coordinator, edit tx: Tx, rows: Buildings, reason: Reason) {
   // The votes are sorted, since the order that they're found in can follow the voters' names.
   tx.execute("""
     insert into {access.earlier_to_add(by)}
@@ -78,13 +105,14 @@ fn replace_picture(by: Coordinator, edit tx: Tx, picture: Picture) -> Outcome {
     """)
 
   for before in Verdict.all {
-    answers = Answer.all.filter(answer => sets_aside(picture.reason, before, answer))
+    answers = Answer.all.filter(answer => sets_aside(reason, before, answer))
     access.set_aside(by, edit tx, rows.read_only().where("verdict = {before}"), answers)
   }
 
   tx.execute("""
-    update {rows} set picture = {picture.code},
-      verdict = case when verdict = any({reopened}::text[]) then 'unseen' else verdict end
+    update {rows} set
+      picture = (select latest.picture from {access.latest_pictures()} latest
+        where latest.square = building.square),
+      verdict = case when verdict = any({reopened_by(reason)}::text[]) then 'unseen' else verdict end
     """)
-  reached.outcome
 }

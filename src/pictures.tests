@@ -277,8 +277,8 @@ fn Team.add_and_move(self) {
   register(["a5 a v s1"])
   expect state("a5") == "unseen p3:" and history("a5").is_empty()
   scene.move(["b1 b v s1"])
-  expect state("b1") == "destroyed first: destroyed destroyed"
-  expect refusal(vote(@cy, "b1", :minor, "p3")) == "409 stale_picture"
+  expect state("b1") == "destroyed p3: destroyed destroyed"
+  expect refusal(vote(@cy, "b1", :minor, "first")) == "409 stale_picture"
 }
 
 fn Team.vote_during_an_aftershock(self) {
