@@ -4,9 +4,8 @@
 BUILDINGS makes it larger, for timing it by hand.
 """
 import os
-import subprocess
 
-from service import BATCH, call, code, join, running, timed
+from service import BATCH, call, code, join, running, sql, timed
 
 BUILDINGS = int(os.environ.get("BUILDINGS", 40_000))
 EVERY = range(BUILDINGS)
@@ -20,10 +19,6 @@ FILTERS = {
     "&district=d1": lambda n: n % 2 == 1,
     f"&square=s{LEFT[0] // 20}": lambda n: n // 20 == LEFT[0] // 20,
 }
-
-
-def sql(statements):
-    subprocess.run(["psql", "-Xq1", "-v", "ON_ERROR_STOP=1", os.environ["DATABASE_URL"], "-c", statements], check=True)
 
 
 def survey():

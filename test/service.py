@@ -9,6 +9,7 @@ import time
 ADMIN = "the-admin-token-for-this-script"
 PORTS = [int(os.environ["PORT"]), int(os.environ["PORT"]) + 1]
 BATCH = 5000
+PSQL = ["psql", "-XAtq", "-v", "ON_ERROR_STOP=1", os.environ["DATABASE_URL"]]
 
 
 def call(method, path, body=None, token=ADMIN, copy=0, status=200, patience=60):
@@ -21,6 +22,18 @@ def call(method, path, body=None, token=ADMIN, copy=0, status=200, patience=60):
     connection.close()
     assert reply.status in (status if isinstance(status, tuple) else [status]), (method, path, reply.status, text[:300])
     return json.loads(text) if reply.getheader("content-type", "").startswith("application/json") else text
+
+
+def sql(statements):
+    """Runs them in one transaction, and returns what they print."""
+    return subprocess.check_output([*PSQL, "-1c", statements], text=True).strip()
+
+
+def wait_until(is_true, complaint):
+    deadline = time.monotonic() + 120
+    while not is_true():
+        assert time.monotonic() < deadline, complaint
+        time.sleep(0.02)
 
 
 def timed(label, work):

@@ -4,14 +4,12 @@
 A lock on the buildings makes each read as slow as this script likes, whatever the machine.
 """
 import contextlib
-import os
 import subprocess
 import time
 from concurrent.futures import ThreadPoolExecutor
 
-from service import call, join, running
+from service import PSQL, call, join, running
 
-PSQL = ["psql", "-XAtq", "-v", "ON_ERROR_STOP=1", os.environ["DATABASE_URL"]]
 FLOOD = 40
 
 

@@ -1,0 +1,62 @@
+#!/usr/bin/env python3
+"""Times votes in one district, during aftershocks over 100,000 buildings in another.
+
+It takes over a minute, and its limits assume a machine with nothing else to do, so the gate doesn't
+run it. README.md says how to. BUILDINGS makes it larger.
+"""
+import os
+import pathlib
+import sys
+import time
+from concurrent.futures import ThreadPoolExecutor
+
+sys.path.insert(0, str(pathlib.Path(__file__).resolve().parent.parent / "test"))
+from service import call, join, running, sql, timed
+
+BUILDINGS = int(os.environ.get("BUILDINGS", 100_000))
+SQUARES = [f"s{n}" for n in range(250)]
+ELSEWHERE = (f"f{n}" for n in range(2000))
+
+
+def survey():
+    for name in ["bob", "cy", "dee"]:
+        join(name, "volunteer")
+    sql(f"""
+        insert into building (code, district, village, square, latitude, longitude, verdict)
+        select 'e' || n, 'e', 'v', 's' || n % 250, 0, 0, 'minor' from generate_series(0, {BUILDINGS - 1}) n;
+        insert into vote select code, name, 'minor' from building, account where name in ('bob', 'cy', 'dee');
+        insert into building (code, district, village, square, latitude, longitude)
+        select 'f' || n, 'f', 'v', 't' || n % 10, 0, 0 from generate_series(0, 1999) n;
+        analyze building, vote""")
+
+
+def record(picture):
+    body = {"code": picture, "reason": "aftershock", "squares": SQUARES}
+    reply = timed(picture, lambda: call("POST", "/pictures", body, cora, patience=600))
+    assert reply == {"reopened": BUILDINGS}, reply
+
+
+def work_elsewhere(picture):
+    """Until the picture is answered, ann votes twice a second and reads each vote back."""
+    waits = []
+
+    def promptly(method, path, body=None):
+        began = time.monotonic()
+        reply = call(method, path, body, ann)
+        waits.append(time.monotonic() - began)
+        assert waits[-1] < 2, f"{method} {path} waited {waits[-1]:.1f} s"
+        return reply
+
+    while not picture.done():
+        building = next(ELSEWHERE)
+        promptly("PUT", f"/buildings/{building}/vote", {"answer": "major"})
+        assert promptly("GET", f"/buildings/{building}")["my_vote"] == "major"
+        time.sleep(0.5)
+    picture.result()
+    print(f"the slowest of ann's {len(waits)} requests: {max(waits):.2f} s")
+
+
+with running(copies=1), ThreadPoolExecutor(21) as pool:
+    ann, cora = join("ann", "volunteer"), join("cora", "coordinator")
+    timed(f"grading {BUILDINGS} buildings", survey)
+    work_elsewhere(pool.submit(record, "p1"))
