@@ -41,6 +41,9 @@ test "the database refuses a second vote, and a verdict that doesn't follow" {
     expect is_refused("update ruling set answer = 'minor'")
     expect is_refused("delete from ruling")
     expect is_refused("update building set verdict = 'major' where code = 'b1'")
+    expect is_refused("update ruling set building = 'b2'")
+    expect is_refused("truncate vote")
+    expect is_refused("truncate ruling")
   })
 }
 
