@@ -41,6 +41,8 @@
 20. A volunteer who votes while they go through its pages misses no building, and gets none twice.
 21. After a move, a building is never undamaged, minor or major on a vote or ruling from before an
     aftershock of its new square.
+22. A picture never holds up a vote or a ruling outside its squares, unless its sender is already
+    waiting for that picture.
 
 ## Other rules
 - A range covers registered buildings only.

@@ -93,8 +93,7 @@ pub Migrations is db.Schema {
           and not exists (select 1 from ruling where ruling.building = building.code)
         """,
     ),
-    // A saved verdict is what every tally counts. This states verdict.reach a second time, so that
-    // no route and no other program can leave one stale.
+    // So is this one, by check_verdict.
     db_rules.always(
       "verdict_follows_enough_evidence",
       "building",
@@ -171,5 +170,75 @@ pub Migrations is db.Schema {
         insert into aftershock select unnest(squares), code from picture where reason = 'aftershock'
         """,
     ).block_rollback(),
+    // A saved verdict is what every tally counts. This states verdict.reach a second time, so that
+    // no route and no other program can leave one stale.
+    //
+    // It isn't a db_rules.always, since those take turns by a short hash of the building's code,
+    // and a large picture would hold the turns of buildings all over the map. Here the turn is the
+    // building's own row. That's written and not just locked, so that a transaction with an older
+    // snapshot fails. The settings keep a plan that's made for empty tables from scanning full
+    // ones.
+    db.step(
+      "create_check_verdict",
+      """
+        create function check_verdict() returns trigger language plpgsql
+          set search_path from current set enable_seqscan = off set jit = off
+          set plan_cache_mode = force_generic_plan
+        as $$
+        declare
+          codes text[];
+        begin
+          if tg_op = 'TRUNCATE' then
+            raise 'verdicts follow from this table, so delete its rows instead';
+          elsif tg_table_name = 'building' then
+            codes := array[new.code];
+          else
+            codes := array[old.building, new.building];
+          end if;
+
+          update building set verdict = verdict
+          where code = any(codes) and xmin <> pg_current_xact_id()::xid;
+
+          if exists (select 1 from building where code = any(codes) and verdict <> coalesce(
+            (select answer from ruling where ruling.building = building.code),
+            (select answer from vote where vote.building = building.code group by answer
+              having count(*) >= 2
+                and 2 * count(*) > (select count(*) from vote cast_vote where cast_vote.building = building.code)),
+            case when (select count(*) from vote where vote.building = building.code) >= 2
+              then 'disputed' else 'unseen' end))
+          then
+            raise 'a verdict would not follow from its votes and ruling';
+          end if;
+          return null;
+        end $$
+        """,
+    ),
+    db.step(
+      "check_verdict_on_building",
+      """
+        create constraint trigger new_verdict_follows after insert on building
+          initially deferred for each row execute function check_verdict();
+        create constraint trigger verdict_follows after update on building
+          initially deferred for each row when ((old.code, old.verdict) <> (new.code, new.verdict))
+          execute function check_verdict()
+        """,
+    ),
+    db.step(
+      "check_verdict_on_vote",
+      """
+        create constraint trigger verdict_follows after insert or update or delete on vote
+          initially deferred for each row execute function check_verdict();
+        create trigger never_truncated before truncate on vote execute function check_verdict()
+        """,
+    ),
+    db.step(
+      "check_verdict_on_ruling",
+      """
+        create constraint trigger verdict_follows after insert or update or delete on ruling
+          initially deferred for each row execute function check_verdict();
+        create trigger never_truncated before truncate on ruling execute function check_verdict()
+        """,
+    ),
+    db_rules.drop("verdict_follows_enough_evidence"),
   ]
 }
