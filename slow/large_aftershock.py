@@ -11,7 +11,7 @@ import time
 from concurrent.futures import ThreadPoolExecutor
 
 sys.path.insert(0, str(pathlib.Path(__file__).resolve().parent.parent / "test"))
-from service import call, join, running, sql, timed
+from service import call, join, running, sql, timed, wait_until
 
 BUILDINGS = int(os.environ.get("BUILDINGS", 100_000))
 SQUARES = [f"s{n}" for n in range(250)]
@@ -56,7 +56,26 @@ def work_elsewhere(picture):
     print(f"the slowest of ann's {len(waits)} requests: {max(waits):.2f} s")
 
 
+def vote_too_late(pool, tokens):
+    """Each votes once from the last picture, when the next has its buildings."""
+    is_under_way = "select count(*) from pg_locks where relation = 'earlier'::regclass and mode = 'RowExclusiveLock'"
+    wait_until(lambda: sql(is_under_way) != "0", "the picture didn't begin")
+    body = {"answer": "undamaged", "picture": "p1"}
+    return [pool.submit(call, "PUT", f"/buildings/e{n}/vote", body, token, status=(409, 503))
+            for n, token in enumerate(tokens)]
+
+
 with running(copies=1), ThreadPoolExecutor(21) as pool:
     ann, cora = join("ann", "volunteer"), join("cora", "coordinator")
     timed(f"grading {BUILDINGS} buildings", survey)
     work_elsewhere(pool.submit(record, "p1"))
+
+    crowd = [join(f"volunteer{n}", "volunteer") for n in range(20)]
+    picture = pool.submit(record, "p2")
+    votes = vote_too_late(pool, crowd)
+    time.sleep(0.2)  # for them to arrive
+    work_elsewhere(picture)
+    for n, vote in enumerate(votes):
+        assert vote.result()["code"] in ["stale_picture", "picture_under_way"], vote.result()
+        shown = call("GET", f"/buildings/e{n}")
+        assert not any(shown["votes"].values()) and not any(shown["earlier"][0]["votes"].values()), shown
