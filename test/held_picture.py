@@ -1,11 +1,13 @@
 #!/usr/bin/env python3
-"""Checks that a picture holds up nobody who's working outside its squares, on either copy.
+"""Checks that a picture holds up nobody who's working outside its squares, on either copy, however
+many other requests are waiting for it.
 
 The picture is held at the very end of its commit, when it has every lock that it will ever take. So
 a request that waits for it is never answered, whatever the machine.
 """
 import contextlib
 import subprocess
+import time
 from concurrent.futures import ThreadPoolExecutor
 
 from service import PSQL, call, join, running, sql, wait_until
@@ -13,6 +15,7 @@ from service import PSQL, call, join, running, sql, wait_until
 INSIDE, OUTSIDE = 10_000, 1000
 SQUARES = [f"s{n}" for n in range(1000)]
 PATIENCE = 20
+FLOOD = 40  # well over a copy's connections
 
 # The first trigger only queues the second, which then runs after all of the commit's other checks.
 HOLD = """
@@ -43,8 +46,8 @@ def survey():
 
 
 @contextlib.contextmanager
-def picture_under_way(code):
-    body = {"code": code, "reason": "aftershock", "squares": SQUARES}
+def picture_under_way(code, squares):
+    body = {"code": code, "reason": "aftershock", "squares": squares}
     with ThreadPoolExecutor(1) as pool:
         with subprocess.Popen(PSQL, stdin=subprocess.PIPE, stdout=subprocess.PIPE, text=True) as psql:
             print("select 'locked' from pg_advisory_lock(1, 1);", file=psql.stdin, flush=True)
@@ -53,7 +56,7 @@ def picture_under_way(code):
             wait_until(lambda: picture.done() or sql(IS_HELD) == "1", "the picture didn't reach its commit")
             yield
             assert not picture.done(), picture.result()
-        assert picture.result() == {"reopened": INSIDE}
+        assert picture.result() == {"reopened": INSIDE * len(squares) // len(SQUARES)}
 
 
 def work_on(building, copy):
@@ -71,9 +74,66 @@ def work_on(building, copy):
             raise AssertionError(f"{method} {path} waited for the picture") from None
 
 
+def flood(picture, request, saved=None):
+    """Sends requests that may have to wait for the picture, all to one copy, and then works there.
+
+    `request` gives the nth one's method, path, body and token. `saved` counts what they've saved.
+    """
+    with ThreadPoolExecutor(FLOOD) as pool:
+        with picture_under_way(picture, ["s0"]):
+            sent = [pool.submit(call, *request(0), status=(200, 201, 409))]
+            time.sleep(0.2)  # so that the first is waiting before the rest arrive
+            sent += [pool.submit(call, *request(n), status=(200, 201, 409, 503)) for n in range(1, FLOOD)]
+            time.sleep(0.8)
+            work_on("out0", copy=0)
+            for path in ["/buildings/out0", "/buildings/in0", "/squares/s0"]:
+                call("GET", path, patience=PATIENCE)
+        codes = [reply.result().get("code") for reply in sent]
+    assert set(codes) <= {None, "stale_picture", "picture_under_way"}, (picture, codes)
+    if saved:
+        assert int(sql(f"select count(*) from {saved}")) == codes.count(None), (picture, codes)
+
+
+def flood_with_each_write():
+    volunteers = [join(f"volunteer{n}", "volunteer") for n in range(FLOOD)]
+    validators = [join(f"validator{n}", "validator") for n in range(FLOOD)]
+    coordinators = [join(f"coordinator{n}", "coordinator") for n in range(FLOOD)]
+
+    def answer(picture):
+        return {"answer": "minor", "picture": picture}
+
+    def clearer(code):
+        return {"code": code, "reason": "clearer", "squares": ["s1"]}
+
+    def batch(n):
+        return {"buildings": [
+            {"code": f"new{n}", "district": "d", "village": "v", "square": "new", "latitude": 0, "longitude": 0}]}
+
+    flood("votes", lambda n: ("PUT", "/buildings/in0/vote", answer("votes"), volunteers[n]),
+          saved="vote where building = 'in0'")
+    flood("withdrawals", lambda n: ("DELETE", "/buildings/in0/vote", None, volunteers[n]))
+    flood("rulings", lambda n: ("PUT", "/buildings/in0/ruling", answer("rulings"), validators[n]))
+    flood("lifts", lambda n: ("DELETE", "/buildings/in0/ruling", None, validators[n]))
+    flood("batches", lambda n: ("POST", "/buildings", batch(n)), saved="building where square = 'new'")
+    flood("pictures", lambda n: ("POST", "/pictures", clearer(f"other{n}"), coordinators[n]),
+          saved="picture where code like 'other%'")
+
+    # These could wait behind an account: that of a volunteer who's waiting, or the picture's sender's.
+    def after_a_vote(request):
+        return lambda n: request(n) if n else ("PUT", "/buildings/in0/vote", answer("first"), volunteers[0])
+
+    flood("one-voter", after_a_vote(lambda n: ("PUT", f"/buildings/out{n}/vote", answer("first"), volunteers[0])))
+    flood("voters-role", after_a_vote(lambda n: ("PUT", "/accounts/volunteer0", {"role": "volunteer"})))
+    flood("senders-pictures", lambda n: ("POST", "/pictures", clearer("again"), cora))
+    flood("senders-withdrawals", lambda n: ("DELETE", f"/buildings/out{n + 1}/vote", None, cora))
+    flood("senders-role", lambda n: ("PUT", "/accounts/cora", {"role": "coordinator"}))
+    flood("senders-token", lambda n: ("POST", "/accounts/cora/token", None))
+
+
 with running(copies=2):
     ann, val, cora = join("ann", "volunteer"), join("val", "validator"), join("cora", "coordinator")
     survey()
-    with picture_under_way("p1"):
+    with picture_under_way("p1", SQUARES):
         for n in range(OUTSIDE):
             work_on(f"out{n}", n % 2)
+    flood_with_each_write()
