@@ -11,6 +11,7 @@ import server/http { SignedIn, Staff }
 import server/tables
 import server/verbs
 import ./code { Code }
+import ./gates
 import ./verdict { Answer }
 
 // ## Callers
@@ -61,31 +62,52 @@ pub fn sign_in(request: http.SignInRequest, admin_token: keys.Key) -> auth.SignI
   )
 }
 
-// Anyone who's signed in and is about to write. A request may be much older than its transaction,
-// so this has the role as it is now, which is none for the admin.
+// Anyone who's signed in and is about to write to a building. A request may be much older than its
+// transaction, so this has the role as it is now, which is none for the admin.
 pub check Writer { caller: SignedIn<Identity>, role: Role? }
 
 pub Writer is verbs.Caller<Identity> {
   checks = ["current token"]
-  fn admit(take by: SignedIn<Identity>, _given: (), edit tx: Tx) -> Writer { writer(by, edit tx) }
+  fn admit(take by: SignedIn<Identity>, given: OnBuilding, edit tx: Tx) -> Writer {
+    writer(by, given, edit tx)
+  }
+}
+
+// This is the path's :code. If it's no building's, refusing it is left to the handler.
+pub data OnBuilding { code: Text }
+
+// Any wait for a picture comes before the account is locked, or its other writes would wait too.
+fn writer(take caller: SignedIn<Identity>, on: OnBuilding, edit tx: Tx) -> Writer {
+  if not gates.hold_off_pictures(edit tx) {
+    gates.pass(edit tx, gates.account(caller.id.name))
+    if square_of(edit tx, on.code) is some(square) { gates.pass(edit tx, gates.square(square)) }
+  }
+
+  role = lock_role(caller, edit tx)
+  Writer { caller, role }
+}
+
+fn square_of(edit tx: Tx, building: Str) -> Text? {
+  code = try Code.of(building)
+  tx.one<Text>("select square from {one_building(code)}")
 }
 
 // The account stays locked until the commit, so the admin's change to it comes wholly before the
 // write or wholly after. A shared lock would let a stream of writes keep the admin waiting.
-fn writer(take caller: SignedIn<Identity>, edit tx: Tx) -> Writer {
-  hash = caller.id.token_hash else return Writer { caller, role: none }
+fn lock_role(caller: SignedIn<Identity>, edit tx: Tx) -> Role? {
+  hash = try caller.id.token_hash
   own = Accounts.writable(caller.owner())
   role = tx.one<Role>("select role from {own} where token_hash = {hash} for no key update")
     else fail error.new(401, "this token has been replaced")
-  Writer { caller, role }
+  role
 }
 
 pub check Volunteer { pub readonly writer: Writer }
 
 pub Volunteer is verbs.Caller<Identity> {
   checks = ["volunteer"]
-  fn admit(take by: SignedIn<Identity>, _given: (), edit tx: Tx) -> Volunteer {
-    current = writer(by, edit tx)
+  fn admit(take by: SignedIn<Identity>, given: OnBuilding, edit tx: Tx) -> Volunteer {
+    current = writer(by, given, edit tx)
     if current.role != :volunteer { fail error.forbidden("only a volunteer can vote") }
     Volunteer { writer: current }
   }
@@ -95,8 +117,8 @@ pub check Validator { pub readonly name: Text }
 
 pub Validator is verbs.Caller<Identity> {
   checks = ["validator"]
-  fn admit(take by: SignedIn<Identity>, _given: (), edit tx: Tx) -> Validator {
-    current = writer(by, edit tx)
+  fn admit(take by: SignedIn<Identity>, given: OnBuilding, edit tx: Tx) -> Validator {
+    current = writer(by, given, edit tx)
     if current.role != :validator { fail error.forbidden("only a validator can rule") }
     Validator { name: current.caller.id.name }
   }
@@ -106,9 +128,10 @@ pub Validator is verbs.Caller<Identity> {
 pub check Coordinator {}
 
 // This can't be an `admit`. On a route that takes a large body, the library also runs that ahead of
-// the body, in a transaction that can't lock.
+// the body, in a transaction that can't lock. Call gates.begin_picture first.
 pub fn coordinator(by: SignedInCoordinator, edit tx: Tx) -> Coordinator {
-  if writer(by.caller, edit tx).role is some(role) and role != :coordinator {
+  gates.close(edit tx, [gates.account(by.caller.id.name)])
+  if lock_role(by.caller, edit tx) is some(role) and role != :coordinator {
     fail error.forbidden("only a coordinator or the admin can record a picture")
   }
 
@@ -126,8 +149,10 @@ Accounts is tables.OfMember {
   member_column = "name"
 }
 
-pub fn accounts(admin: Admin) -> sql.Writable<Accounts, sql.Everyone> {
-  Accounts.whole().for_staff(admin)
+// Waits for any picture that this account has sent.
+pub fn account(admin: Admin, edit tx: Tx, name: Code) -> sql.Writable<Accounts, sql.Everyone> {
+  gates.pass(edit tx, gates.account(name))
+  Accounts.whole().for_staff(admin).where("name = {name}")
 }
 
 pub type Buildings {}

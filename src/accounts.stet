@@ -17,8 +17,9 @@ data Account is Json { name: Code, role: Role }
 
 // Adds the account, or changes its role.
 fn set_account(admin: Admin, edit tx: Tx, name: Code, settings: Settings) -> Account {
+  account = access.account(admin, edit tx, name)
   tx.execute("""
-    insert into {access.accounts(admin)} (name, role) values ({name}, {settings.role})
+    insert into {account} (name, role) values ({name}, {settings.role})
     on conflict (name) do update set role = excluded.role
     """)
   Account { name, role: settings.role }
@@ -27,8 +28,7 @@ fn set_account(admin: Admin, edit tx: Tx, name: Code, settings: Settings) -> Acc
 // The account's last token stops working, so this is also how to shut someone out.
 fn replace_token(admin: Admin, edit tx: Tx, name: Code) -> http.Response {
   token = auth.new_token()
-  tx.must_change(
-    "update {access.accounts(admin)} set token_hash = {token.hash} where name = {name}"
-  )
+  account = access.account(admin, edit tx, name)
+  tx.must_change("update {account} set token_hash = {token.hash}")
   http.json_with_token(201, "token", token)
 }

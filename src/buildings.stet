@@ -10,6 +10,7 @@ import server/row
 import server/verbs { Verbs }
 import ./access { Admin }
 import ./code { Code }
+import ./gates
 import ./pictures
 import ./turns { in_turn }
 import ./verdict { Verdict }
@@ -39,12 +40,6 @@ type Sites = List<Site> where it.size <= 5000, "can have at most 5000 buildings"
 data Batch is Json { buildings: Sites, move: Bool = false }
 data Registered is Json { registered: Int }
 
-const register_lock: Sql = "hashtext(current_schema() || '.register')"
-
-// Waits for the batches and any picture that are being saved, and keeps others out until the
-// commit. A lock on rows wouldn't stop a building from being added to a square, or moved into it.
-pub fn lock_register(edit tx: Tx) { tx.execute("select pg_advisory_xact_lock({register_lock})") }
-
 fn register_batch(admin: Admin, edit tx: Tx, batch: Batch) -> Registered {
   // Rows are locked in this order, so two batches can't deadlock.
   sites = batch.buildings.sorted_by(site => site.code[..])
@@ -54,7 +49,7 @@ fn register_batch(admin: Admin, edit tx: Tx, batch: Batch) -> Registered {
     }
   }
 
-  tx.execute("select pg_advisory_xact_lock_shared({register_lock})")
+  gates.pass(edit tx, gates.register())
   if batch.move { add_or_move(admin, edit tx, sites) } else { add_new(admin, edit tx, sites) }
   Registered { registered: sites.size }
 }

@@ -26,7 +26,7 @@ import ./pictures
 claim never uses tables.OfMember.whole except [
   access.anonymous_votes,
   access.set_aside,
-  access.accounts,
+  access.account,
   access.sign_in,
 ]
 

@@ -9,6 +9,7 @@ import server/verbs { Verbs }
 import ./access { Admin, Coordinator, SignedInCoordinator }
 import ./buildings { first_picture }
 import ./code { Code }
+import ./gates
 import ./reopening { Reason, reopens, sets_aside }
 import ./verdict { Answer, Verdict }
 
@@ -28,19 +29,20 @@ data Recorded { picture: Picture, outcome: Outcome }
 Recorded is Row { keyed_by = ["code"] }
 
 fn record_picture(caller: SignedInCoordinator, edit tx: Tx, sent: Picture) -> Outcome {
-  by = access.coordinator(caller, edit tx)
   if Set.of(sent.squares).size < sent.squares.size {
     fail error.bad_request("a square is named twice", code: "repeated_square")
   }
 
   picture = Picture { code: sent.code, reason: sent.reason, squares: sent.squares.sorted() }
-  buildings.lock_register(edit tx)
+  gates.begin_picture(edit tx)
+  by = access.coordinator(caller, edit tx)
   known = tx.find<Recorded>(access.pictures_to_record(by), picture.code)
   if known is some(recorded) and recorded.picture == picture { return recorded.outcome }
   if known is not none or picture.code == first_picture {
     fail error.conflict("another picture has that code", code: "known_picture")
   }
 
+  gates.close(edit tx, picture.squares.map(square => gates.square(square)))
   rows = access.buildings_to_reopen(by).where("square = any({picture.squares})")
   outcome = lock_and_count(edit tx, rows, picture)
   save(by, edit tx, Recorded { picture, outcome })

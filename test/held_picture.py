@@ -16,6 +16,7 @@ INSIDE, OUTSIDE = 10_000, 1000
 SQUARES = [f"s{n}" for n in range(1000)]
 PATIENCE = 20
 FLOOD = 40  # well over a copy's connections
+SEATS = 3  # how many may wait, as README.md says
 
 # The first trigger only queues the second, which then runs after all of the commit's other checks.
 HOLD = """
@@ -46,17 +47,30 @@ def survey():
 
 
 @contextlib.contextmanager
-def picture_under_way(code, squares):
+def holding(lock):
+    with subprocess.Popen(PSQL, stdin=subprocess.PIPE, stdout=subprocess.PIPE, text=True) as psql:
+        print(f"begin; select 'locked' from {lock};", file=psql.stdin, flush=True)
+        assert psql.stdout.readline() == "locked\n"
+        yield
+
+
+@contextlib.contextmanager
+def picture_under_way(code, squares, after_sending=lambda: None):
     body = {"code": code, "reason": "aftershock", "squares": squares}
     with ThreadPoolExecutor(1) as pool:
-        with subprocess.Popen(PSQL, stdin=subprocess.PIPE, stdout=subprocess.PIPE, text=True) as psql:
-            print("select 'locked' from pg_advisory_lock(1, 1);", file=psql.stdin, flush=True)
-            assert psql.stdout.readline() == "locked\n"
+        with holding("pg_advisory_lock(1, 1)"):
             picture = pool.submit(call, "POST", "/pictures", body, cora, patience=600)
+            after_sending()
             wait_until(lambda: picture.done() or sql(IS_HELD) == "1", "the picture didn't reach its commit")
             yield
             assert not picture.done(), picture.result()
-        assert picture.result() == {"reopened": INSIDE * len(squares) // len(SQUARES)}
+        picture.result()
+    assert sql(f"select count(distinct square) from building where picture = '{code}'") == str(len(squares))
+
+
+def batch(code, square):
+    return {"move": True, "buildings": [
+        {"code": code, "district": "d", "village": "v", "square": square, "latitude": 0, "longitude": 0}]}
 
 
 def work_on(building, copy):
@@ -94,8 +108,26 @@ def flood(picture, request, saved=None):
         assert int(sql(f"select count(*) from {saved}")) == codes.count(None), (picture, codes)
 
 
+def move_a_building_under_its_voters():
+    """Their votes begin while it's outside the picture, and are stalled until that has been sent."""
+    with ThreadPoolExecutor(FLOOD) as pool, contextlib.ExitStack() as stall:
+        stall.enter_context(holding("account where name like 'volunteer%' for update"))
+        sent = [pool.submit(call, "PUT", "/buildings/out999/vote", {"answer": "minor"}, token, status=(409, 503))
+                for token in volunteers[:10]]
+        time.sleep(0.5)
+        call("POST", "/buildings", batch("out999", "s2"))
+
+        def let_them_go():
+            time.sleep(0.5)
+            stall.close()
+
+        with picture_under_way("moved", ["s2"], after_sending=let_them_go):
+            wait_until(lambda: sum(not reply.done() for reply in sent) <= SEATS, "too many are waiting")
+            work_on("out0", copy=0)
+    assert {reply.result().get("code") for reply in sent} <= {"stale_picture", "picture_under_way"}
+
+
 def flood_with_each_write():
-    volunteers = [join(f"volunteer{n}", "volunteer") for n in range(FLOOD)]
     validators = [join(f"validator{n}", "validator") for n in range(FLOOD)]
     coordinators = [join(f"coordinator{n}", "coordinator") for n in range(FLOOD)]
 
@@ -105,16 +137,13 @@ def flood_with_each_write():
     def clearer(code):
         return {"code": code, "reason": "clearer", "squares": ["s1"]}
 
-    def batch(n):
-        return {"buildings": [
-            {"code": f"new{n}", "district": "d", "village": "v", "square": "new", "latitude": 0, "longitude": 0}]}
-
     flood("votes", lambda n: ("PUT", "/buildings/in0/vote", answer("votes"), volunteers[n]),
           saved="vote where building = 'in0'")
     flood("withdrawals", lambda n: ("DELETE", "/buildings/in0/vote", None, volunteers[n]))
     flood("rulings", lambda n: ("PUT", "/buildings/in0/ruling", answer("rulings"), validators[n]))
     flood("lifts", lambda n: ("DELETE", "/buildings/in0/ruling", None, validators[n]))
-    flood("batches", lambda n: ("POST", "/buildings", batch(n)), saved="building where square = 'new'")
+    flood("batches", lambda n: ("POST", "/buildings", batch(f"new{n}", "new")),
+          saved="building where square = 'new'")
     flood("pictures", lambda n: ("POST", "/pictures", clearer(f"other{n}"), coordinators[n]),
           saved="picture where code like 'other%'")
 
@@ -132,8 +161,10 @@ def flood_with_each_write():
 
 with running(copies=2):
     ann, val, cora = join("ann", "volunteer"), join("val", "validator"), join("cora", "coordinator")
+    volunteers = [join(f"volunteer{n}", "volunteer") for n in range(FLOOD)]
     survey()
     with picture_under_way("p1", SQUARES):
         for n in range(OUTSIDE):
             work_on(f"out{n}", n % 2)
+    move_a_building_under_its_voters()
     flood_with_each_write()

@@ -5,6 +5,7 @@ PER_SQUARE makes it larger, for timing it by hand.
 """
 import os
 import subprocess
+import time
 from concurrent.futures import ThreadPoolExecutor
 
 from service import BATCH, call, code, join, running, timed
@@ -14,6 +15,7 @@ PER_SQUARE = int(os.environ.get("PER_SQUARE", 20))
 BUILDINGS = len(SQUARES) * PER_SQUARE
 ANSWERS = ["undamaged", "major", "obscured", "destroyed"]
 CROWD = 12
+REFUSALS = ["stale_picture", "picture_under_way"]
 
 
 def batch(numbers):
@@ -34,9 +36,16 @@ def survey():
         from building, account"""], check=True)
 
 
+def post(path, body, copy=0):
+    """Sends it again for as long as too many others are waiting for a picture."""
+    while "code" in (reply := call("POST", path, body, copy=copy, status=(200, 503), patience=600)):
+        assert reply["code"] == "picture_under_way", reply
+        time.sleep(0.1)
+    return reply
+
+
 def record(picture, reason, copy=0):
-    body = {"code": picture, "reason": reason, "squares": SQUARES}
-    return call("POST", "/pictures", body, copy=copy, patience=600)["reopened"]
+    return post("/pictures", {"code": picture, "reason": reason, "squares": SQUARES}, copy)["reopened"]
 
 
 def verdicts():
@@ -62,13 +71,13 @@ def all_at_once():
     def vote(n):
         """Returns the buildings whose votes were saved."""
         replies = [call("PUT", f"/buildings/{building}/vote", {"answer": "undamaged", "picture": "p2"},
-                        tokens[n], n % 2, status=(200, 409)) for building in buildings]
-        assert all("verdict" in reply or reply["code"] == "stale_picture" for reply in replies), replies
+                        tokens[n], n % 2, status=(200, 409, 503)) for building in buildings]
+        assert all("verdict" in reply or reply["code"] in REFUSALS for reply in replies), replies
         return [building for building, reply in zip(buildings, replies) if "verdict" in reply]
 
     with ThreadPoolExecutor(CROWD + 3) as pool:
         votes = [pool.submit(vote, n) for n in range(CROWD)]
-        added = pool.submit(call, "POST", "/buildings", batch(range(BUILDINGS, BUILDINGS + 100)))
+        added = pool.submit(post, "/buildings", batch(range(BUILDINGS, BUILDINGS + 100)))
         first, second = pool.map(lambda copy: record("p3", "aftershock", copy), range(2))
     added.result()
 
