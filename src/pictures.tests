@@ -2,7 +2,7 @@ import keys
 import tasks
 import server/scenarios { Reply, TestClient, anonymous, wait }
 import ./scene {
-  admin, column, join, listed, range, record, refusal, register, rule, vote, with_server,
+  admin, column, join, lift, listed, range, record, refusal, register, rule, vote, with_server,
 }
 
 with scenarios, Keys, keys.KeyChecks = scene.fake_keys()
@@ -315,7 +315,7 @@ test "squares are reopened after cloud and after an aftershock" {
   })
 }
 
-// ## Buildings that were registered in the wrong square
+// ## A relief effort with mistakes in it
 
 fn range_of_square(square: Str) -> Text { range(admin().get("/squares/{square}")) }
 
@@ -361,11 +361,26 @@ fn Team.move_between_pictured_squares(self) {
   expect range_of_square("s3") == "0..2"
 }
 
-test "a building is looked at again if it's moved into an aftershock that it missed" {
+fn Team.lift_too_late(self) {
+  register(["c1 c v s5"])
+  _ = rule(@val, "c1", :minor)
+  expect record(@cora, "p4", :aftershock, ["s5"]).status() == 200
+  expect rule(join("vic", :validator), "c1", :destroyed, "p4").status() == 200
+
+  expect refusal(lift(@val, "c1")) == "409 stale_picture"
+  expect refusal(lift(@val, "c1", "first")) == "409 stale_picture"
+  expect lift(@val, "c1", "P4").status() == 400
+  expect range_of("c") == "1..1"
+  expect lift(@val, "c1", "p4").text_at("verdict") == "unseen"
+  expect range_of("c") == "0..1"
+}
+
+test "buildings that were misplaced, and a lift that comes late, hide no damage" {
   with_server(() => {
     team = Team()
     team.move_into_a_shaken_square()
     team.move_on_to_calmer_ground()
     team.move_between_pictured_squares()
+    team.lift_too_late()
   })
 }

@@ -83,6 +83,11 @@ pub fn rule(client: TestClient, building: Str, answer: Answer, picture: Str? = n
   client.put("/buildings/{building}/ruling", submission(answer, picture))
 }
 
+pub fn lift(client: TestClient, building: Str, picture: Str? = none) -> Reply {
+  query = if picture is some(code) { "?picture={code}" } else { "" }
+  client.delete("/buildings/{building}/ruling{query}")
+}
+
 pub fn record(client: TestClient, picture: Str, reason: Reason, squares: [Str]) -> Reply {
   body = json.object().put("code", picture).put("reason", reason).put("squares", squares)
   client.post("/pictures", body.finish())
