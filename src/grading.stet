@@ -82,14 +82,18 @@ fn reconsider(
 
   rows = access.buildings_to_judge()
   before = error.found(tx.find_for_update<Building>(rows, code))
-  if made_from is some(picture) and picture != before.picture {
-    fail error.conflict("that isn't this building's picture", code: "stale_picture")
-  }
+  if made_from is some(picture) { check_picture(before, picture) }
 
   change(edit tx)
   after = verdict.reach(votes_on(edit tx, code), ruling_on(edit tx, code)?.answer)
   tx.save(rows, before, Building { ..copy before, verdict: after })
   Outcome { verdict: after }
+}
+
+fn check_picture(building: Building, named: Code) {
+  if named != building.picture {
+    fail error.conflict("that isn't this building's picture", code: "stale_picture")
+  }
 }
 
 // A claim can't read which row it was, so that's left to the tests.

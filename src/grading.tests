@@ -1,7 +1,7 @@
 import keys
 import tasks
 import server/scenarios { anonymous, wait }
-import ./scene { admin, join, refusal, register, rule, set_role, vote, with_server }
+import ./scene { admin, join, lift, refusal, register, rule, set_role, vote, with_server }
 
 with scenarios, Keys, keys.KeyChecks = scene.fake_keys()
 
@@ -107,6 +107,27 @@ test "a vote or a ruling is only saved if it names the building's picture" {
 
     expect vote(ann, "b1", :minor, "first").text_at("verdict") == "unseen"
     expect rule(val, "b1", :major, "first").text_at("verdict") == "major"
+  })
+}
+
+test "a lift has to name the building's picture, whether or not there's a ruling" {
+  has_ruling = each(false, true)
+  with_building(() => {
+    val = join("val", :validator)
+    _ = scene.record(admin(), "p", :clearer, ["s1"])
+    if has_ruling { _ = rule(val, "b1", :major, "p") }
+    before = val.get("/buildings/b1").body
+    for picture in [none, some("first"), some("never")] {
+      expect refusal(lift(val, "b1", picture)) == "409 stale_picture"
+    }
+
+    for query in ["picture", "picture=", "picture=P", "picture=p%20", "picture=first&picture=p"] {
+      expect val.delete("/buildings/b1/ruling?{query}").status() == 400
+    }
+
+    expect lift(val, "b2", "p").status() == 404 and lift(admin(), "b1", "P").status() == 403
+    expect val.get("/buildings/b1").body == before
+    expect lift(join("wen", :validator), "b1", "p").text_at("verdict") == "unseen"
   })
 }
 

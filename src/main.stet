@@ -40,6 +40,14 @@ claim never uses db.Tx.all except [grading.votes_on, grading.earlier_of]
 // A read of many buildings may be slow, so it waits its turn before it takes a connection.
 claim before access.buildings() inside slots.run_when_free { true }
 
+// The harm: a validator gives, replaces or lifts a ruling with another picture in mind. So no route
+// reaches the rulings until the picture that it names is found to be the locked building's.
+claim before access.rulings_to_give(_) inside grading.reconsider {
+  any grading.check_picture(_, named) returned _ {
+    last db.Tx.find_for_update<buildings.Building> returned found and found?.picture == some(named)
+  }
+}
+
 fn add_routes(edit router: http.Router<access.Identity>) {
   // Each write sets something to a value or has a code, so a client can send it again without a
   // key.

@@ -6,7 +6,7 @@ import random
 import tasks
 import server/scenarios { Reply, TestClient, kill, start }
 import ./reopening { Reason }
-import ./scene { admin, join, record, register, rule, vote, with_server }
+import ./scene { admin, join, lift, record, register, rule, vote, with_server }
 import ./verdict { Answer }
 
 with scenarios, Keys, keys.KeyChecks = scene.fake_keys()
@@ -22,7 +22,7 @@ type Picture = first | p1 | p2 | p3 | p4
 data Survey { reason: Reason, squares: [Bool; 4] }
 data Spot { district: District, village: Village, square: Square }
 
-// `cast` and `give` name the building's picture, whichever that is.
+// `cast`, `give` and `lift` name the building's picture, whichever that is.
 type Step =
   | cast(Voter, House, Answer)
   | cast_from(Picture, Voter, House, Answer)
@@ -30,6 +30,7 @@ type Step =
   | give(House, Answer)
   | give_from(Picture, House, Answer)
   | lift(House)
+  | lift_from(Picture?, House)
   | move(House, Spot)
   | add(Spot)
   | record(Picture, Survey)
@@ -149,6 +150,7 @@ fn World.apply(edit self, step: Step) -> Text {
     :give(house, answer) => @grade(house, none, plot => plot.ruling = answer)
     :give_from(picture, house, answer) => @grade(house, picture, plot => plot.ruling = answer)
     :lift(house) => @grade(house, none, plot => plot.ruling = none)
+    :lift_from(picture, house) => @grade(house, picture else :first, plot => plot.ruling = none)
     :move(house, spot) => {
       @move(house, spot)
       `{"registered":1}`
@@ -414,7 +416,8 @@ fn Team.send(self, step: Step, plots: [Plot]) -> Text {
     :withdraw(voter, house) => @voters[Int(voter)].delete("/buildings/{house.name}/vote")
     :give(house, answer) => rule(@val, house.name, answer, plots[Int(house)].picture.name)
     :give_from(picture, house, answer) => rule(@val, house.name, answer, picture.name)
-    :lift(house) => @val.delete("/buildings/{house.name}/ruling")
+    :lift(house) => lift(@val, house.name, plots[Int(house)].picture.name)
+    :lift_from(picture, house) => lift(@val, house.name, picture?.name)
     :move(house, spot) =>
       admin().post("/buildings", scene.with_move(scene.batch([line(house.name, spot)])))
     :add(spot) => admin().post("/buildings", scene.batch([line(code_at(plots.size), spot)]))
@@ -584,7 +587,8 @@ const rivals: List<Step> = [
   :cast_from(:p1, :bo, :h0, :undamaged),
   :give_from(:first, :h1, :major),
   :withdraw(:ann, :h0),
-  :lift(:h1),
+  :lift_from(:first, :h1),
+  :lift_from(:p1, :h1),
   :add(in_square(:s1)),
   :move(:h2, in_square(:s1)),
   :move(:h0, in_square(:s3)),
