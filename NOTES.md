@@ -43,6 +43,7 @@
     aftershock of its new square.
 22. A picture never holds up a vote or a ruling outside its squares, unless its sender is already
     waiting for that picture.
+23. A ruling is only lifted by a request that names the building's picture.
 
 ## Other rules
 - A range covers registered buildings only.

@@ -6,7 +6,7 @@ import server/access_test { Customer }
 import server/scenarios { TestClient, anonymous, wait }
 import server/test_db
 import server/two_worlds
-import ./scene { admin, join, record, register, rule, set_role, vote, with_server }
+import ./scene { admin, join, lift, record, register, rule, set_role, vote, with_server }
 
 with scenarios, Keys, keys.KeyChecks = scene.fake_keys()
 
@@ -67,10 +67,11 @@ test "nobody else can tell who cast a vote that a picture has set aside" {
   two_worlds.run(with_server, worlds => {
     register(["b1 d v s"])
     (ann, zed) = (join("ann", :volunteer), join("zed", :volunteer))
+    others = outsiders()
     worlds.also_get(work_lists())
     _ = worlds.secretly_either(
       owner: ann,
-      outsiders: outsiders(),
+      outsiders: others,
       () => {
         _ = vote(ann, "b1", :destroyed)
         vote(zed, "b1", :minor)
@@ -84,6 +85,10 @@ test "nobody else can tell who cast a vote that a picture has set aside" {
     // The building stays destroyed, so that one of the two still has a vote.
     expect rule(join("wen", :validator), "b1", :destroyed).status() == 200
     expect record(admin(), "p", :aftershock, ["s"]).status() == 200
+
+    // A lift's building and picture have to agree, so it can't be made up.
+    expect lift(others[1], "b1", "p").status() == 200
+    expect rule(others[1], "b1", :destroyed, "p").status() == 200
   })
 }
 

@@ -50,15 +50,19 @@ fn give_ruling(validator: Validator, edit tx: Tx, code: Code, sent: Submission) 
   })
 }
 
-fn lift_ruling(validator: Validator, edit tx: Tx, code: Code) -> Outcome {
-  reconsider(edit tx, code, none, same => {
+// An empty picture is refused, and isn't taken for `first`.
+data Lift { picture: Code = first_picture }
+Lift is http.Query { null_is_none = false }
+
+fn lift_ruling(validator: Validator, edit tx: Tx, code: Code, sent: Lift) -> Outcome {
+  reconsider(edit tx, code, sent.picture, same => {
     same.execute("delete from {access.rulings_to_give(validator)} where building = {code}")
   })
 }
 
 // Makes a change to a building's evidence, and saves the verdict that follows. The building is
 // locked first, so that those who grade it take turns, and each sees what the last one saved.
-// `made_from` is the picture behind a new vote or ruling, and is none when one is taken away.
+// `made_from` is the picture that the request names, and is none only when a vote is withdrawn.
 fn reconsider(
   edit tx: Tx,
   code: Code,

@@ -41,8 +41,9 @@ claim never uses db.Tx.all except [grading.votes_on, grading.earlier_of]
 claim before access.buildings() inside slots.run_when_free { true }
 
 // The harm: a validator gives, replaces or lifts a ruling with another picture in mind. So no route
-// reaches the rulings until the picture that it names is found to be the locked building's.
-claim before access.rulings_to_give(_) inside grading.reconsider {
+// reaches the rulings until the picture that it names is found to be the locked building's. A new
+// one has to be listed here.
+claim before access.rulings_to_give(_) inside grading.give_ruling, grading.lift_ruling {
   any grading.check_picture(_, named) returned _ {
     last db.Tx.find_for_update<buildings.Building> returned found and found?.picture == some(named)
   }

@@ -160,7 +160,7 @@ test "every building that a picture reaches keeps a record of how it stood, newe
     at_z = graded.map(state)
     _ = record(admin(), "a", reason, ["s1"])
     _ = record(admin(), "z", reason, ["s1"])
-    _ = join("wen", :validator).delete("/buildings/condemned/ruling")
+    expect lift(join("wen", :validator), "condemned", "a").status() == 200
 
     for at, building in graded {
       expect history(building)
@@ -267,7 +267,7 @@ fn Team.lift_a_ruling_that_was_kept(self) {
   expect state("c1") == "destroyed p4: ruled destroyed" and range_of("c") == "1..1"
   expect admin().get("/buildings/c1").json_at("ruling") == ruling
 
-  expect @val.delete("/buildings/c1/ruling").text_at("verdict") == "unseen"
+  expect lift(@val, "c1", "p4").text_at("verdict") == "unseen"
   expect range_of("c") == "0..1"
   expect history("c1") == ["destroyed first: undamaged undamaged ruled destroyed"]
   expect admin().get("/buildings/c1").json_at("earlier.0.ruling") == ruling

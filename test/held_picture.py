@@ -141,7 +141,7 @@ def flood_with_each_write():
           saved="vote where building = 'in0'")
     flood("withdrawals", lambda n: ("DELETE", "/buildings/in0/vote", None, volunteers[n]))
     flood("rulings", lambda n: ("PUT", "/buildings/in0/ruling", answer("rulings"), validators[n]))
-    flood("lifts", lambda n: ("DELETE", "/buildings/in0/ruling", None, validators[n]))
+    flood("lifts", lambda n: ("DELETE", "/buildings/in0/ruling?picture=lifts", None, validators[n]))
     flood("batches", lambda n: ("POST", "/buildings", batch(f"new{n}", "new")),
           saved="building where square = 'new'")
     flood("pictures", lambda n: ("POST", "/pictures", clearer(f"other{n}"), coordinators[n]),
