@@ -375,12 +375,29 @@ fn Team.lift_too_late(self) {
   expect range_of("c") == "0..1"
 }
 
-test "buildings that were misplaced, and a lift that comes late, hide no damage" {
+fn Team.misspell_a_place(self) {
+  unknown = [
+    "district=d9&verdict=destroyed",
+    "square=s99&not_voted_by=ann",
+    "square=s9",
+    "district=b&village=w",
+  ]
+  for query in unknown { expect @ann.get("/buildings?{query}").status() == 404 }
+  expect column(@ann.get("/buildings?village=w"), "code") == "a1"
+  for query in ["district=c&verdict=destroyed", "district=a&square=s3"] {
+    expect @ann.get("/buildings?{query}").json_at("items") == "[]"
+  }
+
+  expect @ann.get("/buildings?square=s99&not_voted_by=bob").status() == 403
+}
+
+test "misplaced buildings, a late lift and a misspelled place hide no damage" {
   with_server(() => {
     team = Team()
     team.move_into_a_shaken_square()
     team.move_on_to_calmer_ground()
     team.move_between_pictured_squares()
     team.lift_too_late()
+    team.misspell_a_place()
   })
 }
