@@ -23,6 +23,35 @@ test "new buildings are unseen, and can be listed by place" {
   })
 }
 
+test "a list's other refusals come before a 404, and a page past a place's last building isn't one" {
+  with_server(() => {
+    expect column(admin().get("/buildings?district=&village=&square=&verdict=minor"), "code") == ""
+    register(["a east v s", "b west v s", "c west v s"])
+    for bad in ["verdict=gone", "square=S", "limit=0", "after=nonsense", "not_voted_by="] {
+      expect admin().get("/buildings?district=nowhere&{bad}").status() == 400
+    }
+
+    expect admin().get("/buildings?district=nowhere&not_voted_by=ann").status() == 403
+    expect anonymous().get("/buildings?district=nowhere").status() == 401
+
+    next = admin().get("/buildings?district=west&limit=1").text_at("next")
+    scene.move(["c east v s"])
+    expect column(admin().get("/buildings?district=west&limit=1&after={next}"), "code") == ""
+    scene.move(["b east v s"])
+    expect admin().get("/buildings?district=west&limit=1&after={next}").status() == 404
+  })
+}
+
+test "a place that's registered while it's listed is either unknown, or has its building" {
+  with_server(() => {
+    (_, listed) = simulate(only: [], () => {
+      tasks.all(() => register(["b d v s"]), () => admin().get("/buildings?district=d"))
+    })
+
+    expect listed.status() == 404 or column(listed, "code") == "b"
+  })
+}
+
 test "a building that's moved has all of its new place, and isn't counted twice" {
   with_server(() => {
     register(["b1 gorkha barpak s1"])

@@ -726,6 +726,44 @@ test "a move into a shaken square and a request that overlaps it act as if one c
   })
 }
 
+// ## Places that may not exist
+
+type FewSpots = List<Spot> where it.size <= 4
+
+fn Plot.passes(self, filters: [Text]) -> Bool {
+  filters.all(filter => filter.is_empty() or @filters().has(filter))
+}
+
+// No filter, and then one for each of the names.
+fn choices(field: Str, names: [Str]) -> List<Text> {
+  [Text("")] + names.map(name => "&{field}={name}")
+}
+
+// The harm: a place that doesn't exist is listed as if it had no damage, or no work left.
+test "a list gets 404 exactly when it names a place that has no building" (spots: FewSpots) {
+  set_time_limit(5m)
+  with_server(() => {
+    plots = spots.map(spot => Plot { spot })
+    for at, plot in plots { register([line(code_at(at), plot.spot)]) }
+    ann = join("ann", :volunteer)
+    for district in choices("district", District.all.map(place => place.name)) {
+      for village in choices("village", Village.all.map(place => place.name)) {
+        for square in choices("square", Square.all.map(place => place.name)) {
+          path = "/buildings?limit=9{district}{village}{square}"
+          replies = [ann.get("{path}&not_voted_by=ann"), ann.get("{path}&verdict=destroyed")]
+          named: List<List<Text>> = [[district, village], [square]]
+          if named.all(place => place.join("") == "" or plots.any(plot => plot.passes(place))) {
+            work = work_of(plots, :ann, plot => plot.passes([district, village, square]))
+            expect replies.map(reply => scene.column(reply, "code")) == [work.join(" "), ""]
+          } else {
+            expect replies.map(reply => reply.status()) == [404, 404]
+          }
+        }
+      }
+    }
+  })
+}
+
 // ## Work lists that are read while their volunteer works
 
 // For each page, the volunteer votes on some of its buildings, and maybe on one that's anywhere.
