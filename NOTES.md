@@ -5,11 +5,6 @@
   saved moves stay as they are, so such a building keeps its old grade. It also does if it's then moved
   among that aftershock's squares, which is the one exception to rule 21. Moving it out and back
   reopens it.
-- **Should anyone be able to see another account's work list?** The ticket for `not_voted_by` lets
-  whoever can list buildings use it, and doesn't limit the name. But what's missing from ann's list is
-  what she voted on, and a building's count of `votes` then often gives her answer. That breaks rule 8,
-  so an account can only name itself, and the admin can name nobody. To let coordinators follow a
-  volunteer's work, rule 8 would have to change first.
 
 ## Rules that must always hold
 1. A place that nobody has seen never looks undamaged.
@@ -22,7 +17,8 @@
 6. One district is declared worse than another only when their ranges don't overlap.
 7. Validators aren't sent to a square that can't affect the ranking while there's one that can. A
    building that's ruled obscured doesn't make its square one that can.
-8. Nobody is shown who cast a vote, other than their own.
+8. Nobody is shown who cast a vote, other than their own. So nobody may see another account's work
+   list, not even a coordinator or the admin.
 9. Once the admin has replaced a token or changed a role, no write is saved under the old one.
 10. One account's reads can't hold up other people's votes, or shut them out of the same report.
 11. A building, with its verdict, never passes to another place unless the admin asked for a move.
@@ -53,7 +49,8 @@
 - The votes of a volunteer who has been shut out by a new token still count.
 - The admin is trusted with accounts, and so with their votes. Rules 2, 3 and 8 take whoever has an
   account's token to be its owner.
-- A place exists only while it has a building. Any other gets 404, and never a range of 0 to 0.
+- A place exists only while it has a building. Any other gets 404, and never a range of 0 to 0 or an
+  empty list. That holds for a later page too, if the place has been emptied since the first.
 - Ranges that share even one count overlap, so two districts with the same exact count are tied.
 - "Obscured" counts as an answer, so one "undamaged" against one "obscured" is a dispute.
 - A building that's split between "minor" and "major" is disputed, and widens the range like any other.

@@ -167,8 +167,24 @@ fn list_buildings(
   var voted: sql.Rows<access.Votes>? = none
   if work.not_voted_by is some(name) { voted = access.votes_of(caller, name) }
 
-  // A page starts after a code, so a vote on an earlier building doesn't shift it.
-  in_turn(:list, () => db.page<Building>(matching(filter, voted), "code", paging.page()))
+  in_turn(:list, () => db.snapshot(tx => {
+    // A page starts after a code, so a vote on an earlier building doesn't shift it.
+    page = tx.page<Building>(matching(filter, voted), "code", paging.page())
+
+    // An empty list of an unknown place could be taken for one with no damage, or no work left.
+    if page.items.is_empty() {
+      find_place(edit tx, Filter { district: filter.district, village: filter.village })
+      find_place(edit tx, Filter { square: filter.square })
+    }
+
+    page
+  }))
+}
+
+// Fails with 404 if this names a place, and that has no building.
+fn find_place(edit tx: Tx, place: Filter) {
+  if place == Filter {} { return }
+  _ = error.found(tx.one<Code>("select code from {matching(place, none)} limit 1"))
 }
 
 fn matching(filter: Filter, voted: sql.Rows<access.Votes>?) -> sql.Rows<access.Buildings> {
