@@ -64,6 +64,8 @@
 - A picture is refused for its form (400) before its code (409), and for that before its squares (404).
   So one that's sent again gets its first reply even if a square has since been emptied.
 - A picture that takes over 10 minutes gets 503. It may have been saved, and is safe to send again.
+- A write to a building in a picture's squares waits, or gets 503, before its role and its body are
+  checked.
 - A `picture` that's null or isn't a code gets 400. One that was never recorded is stale like any other.
 - Votes cast under a ruling are kept, and count again if it's lifted, unless a picture has set them
   aside. Any validator may lift it.

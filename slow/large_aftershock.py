@@ -1,8 +1,8 @@
 #!/usr/bin/env python3
 """Times votes in one district, during aftershocks over 100,000 buildings in another.
 
-It takes over a minute, and its limits assume a machine with nothing else to do, so the gate doesn't
-run it. README.md says how to. BUILDINGS makes it larger.
+Its limits assume a machine with nothing else to do, so the gate doesn't run it. README.md says how
+to. BUILDINGS makes it larger.
 """
 import os
 import pathlib
