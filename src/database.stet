@@ -93,7 +93,7 @@ pub Migrations is db.Schema {
           and not exists (select 1 from ruling where ruling.building = building.code)
         """,
     ),
-    // So is this one, by check_verdict.
+    // This one is replaced below too, by check_verdict.
     db_rules.always(
       "verdict_follows_enough_evidence",
       "building",

@@ -45,7 +45,9 @@ fn passes_at_once(edit tx: Tx, gate: Gate) -> Bool {
 }
 
 // If no picture is under way, this keeps any from beginning until the commit, and returns true. The
-// caller then needs no other gate, even if its building is being moved.
+// caller then needs no other gate, even if its building is being moved. Otherwise its square's gate
+// is the right one, unless that picture ends and a move and another picture overtake the caller. It
+// then waits for the row with no seat, which costs a connection and nothing else.
 pub fn hold_off_pictures(edit tx: Tx) -> Bool { passes_at_once(edit tx, calm()) }
 
 // Waits for the batches and any picture that are being saved, and keeps others out.
