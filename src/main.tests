@@ -6,13 +6,13 @@ import random
 import tasks
 import server/scenarios { Reply, TestClient, kill, start }
 import ./reopening { Reason }
-import ./scene { admin, join, lift, record, register, rule, vote, with_server }
+import ./scene { Team, admin, join, lift, record, register, rule, vote, with_server }
 import ./verdict { Answer }
 
 with scenarios, Keys, keys.KeyChecks = scene.fake_keys()
 
 // The cases of each are in the order of their names, as a reply's list is.
-type Voter = ann | bo | cy
+type Voter = ann | bob | cy
 type House = h0 | h1 | h2 | h3 | h4 | h5 | h6 | h7 | h8 | h9
 type District = east | hill | north | south | west
 type Village = bazar | ridge
@@ -44,7 +44,7 @@ data Plot {
   votes: [Answer?; 3] = [none, none, none],
   ruling: Answer? = none,
   picture: Picture = :first,
-  earlier: List<Text> = [],  // each a `summary`
+  earlier: List<Text> = [],  // each a `state`
 }
 
 fn Plot.verdict(self) -> Text {
@@ -60,10 +60,14 @@ fn Plot.is_open(self) -> Bool { @verdict() is "unseen" | "obscured" | "disputed"
 // Whether a validator could still do something about it.
 fn Plot.needs_a_validator(self) -> Bool { @is_open() and @ruling != :obscured }
 
-fn Plot.summary(self) -> Text {
-  counts = Answer.all.map(answer => @votes.count(cast => cast == answer))
-  "{@picture.name} {@verdict()} {counts} {@ruling?.name else "no ruling"}"
+// This is in the form that scene.state gives.
+fn Plot.state(self) -> Text {
+  votes = Answer.all.map(answer => " {answer.name}".repeat(@votes.count(cast => cast == answer)))
+  ruling = if @ruling is some(answer) { " ruled {answer.name}" } else { "" }
+  "{@verdict()} {@picture.name}:{votes.join("")}{ruling}"
 }
+
+fn Plot.states(self) -> List<Text> { [@state()] + @earlier }
 
 // The filters that it passes, as they're written in a query.
 fn Plot.filters(self) -> List<Text> {
@@ -77,7 +81,7 @@ fn Plot.filters(self) -> List<Text> {
 
 // Returns whether it's reopened.
 fn Plot.take_picture(edit self, picture: Picture, reason: Reason) -> Bool {
-  @earlier.insert(0, @summary())
+  @earlier.insert(0, @state())
   @picture = picture
   if reason == :clearer and not @is_open() { return false }
   if reason == :aftershock and @verdict() == "destroyed" {
@@ -323,27 +327,11 @@ fn code_at(at: Size) -> Text {
   if at < House.all.size { House.all[at].name } else { "n{at}" }
 }
 
-// Returns what `Plot.summary` does, from the fields at these two paths of a reply.
-fn summary(shown: Reply, building: Str, evidence: Str) -> Text {
-  counts = Answer.all.map(answer => shown.int_at("{evidence}votes.{answer.name}"))
-  is_ruled = shown.json_at("{evidence}ruling") != "null"
-  ruling = if is_ruled { shown.text_at("{evidence}ruling.answer") } else { "no ruling" }
-  "{shown.text_at("{building}picture")} {shown.text_at("{building}verdict")} {counts} {ruling}"
-}
-
-fn earlier_summaries(shown: Reply) -> List<Text> {
-  List.filled_by(
-    shown.int_at("earlier.size"),
-    at => summary(shown, "earlier.{at}.", "earlier.{at}."),
-  )
-}
-
 fn expect_same_evidence(voters: [TestClient], code: Str, plot: Plot) {
   for at, voter in voters {
     shown = voter.get("/buildings/{code}")
     expect shown.json_at("my_vote") == json.encode(plot.votes[at])
-    expect summary(shown, "building.", "") == plot.summary()
-    expect earlier_summaries(shown) == plot.earlier
+    expect scene.states_in(shown) == plot.states()
   }
 }
 
@@ -396,13 +384,11 @@ fn outcome(reply: Reply) -> Text {
   }
 }
 
-data Team { voters: List<TestClient>, val: TestClient, cora: TestClient }
-
-fn Team.new() -> Team {
-  Team {
-    voters: Voter.all.map(voter => join(voter.name, :volunteer)),
-    val: join("val", :validator),
-    cora: join("cora", :coordinator),
+fn Team.voter(self, voter: Voter) -> TestClient {
+  match voter {
+    :ann => @ann
+    :bob => @bob
+    :cy => @cy
   }
 }
 
@@ -410,10 +396,10 @@ fn Team.new() -> Team {
 fn Team.send(self, step: Step, plots: [Plot]) -> Text {
   outcome(match step {
     :cast(voter, house, answer) =>
-      vote(@voters[Int(voter)], house.name, answer, plots[Int(house)].picture.name)
+      vote(@voter(voter), house.name, answer, plots[Int(house)].picture.name)
     :cast_from(picture, voter, house, answer) =>
-      vote(@voters[Int(voter)], house.name, answer, picture.name)
-    :withdraw(voter, house) => @voters[Int(voter)].delete("/buildings/{house.name}/vote")
+      vote(@voter(voter), house.name, answer, picture.name)
+    :withdraw(voter, house) => @voter(voter).delete("/buildings/{house.name}/vote")
     :give(house, answer) => rule(@val, house.name, answer, plots[Int(house)].picture.name)
     :give_from(picture, house, answer) => rule(@val, house.name, answer, picture.name)
     :lift(house) => lift(@val, house.name, plots[Int(house)].picture.name)
@@ -446,7 +432,7 @@ test "the server agrees with a plain model" (seed: u32, steps: Steps) {
   set_time_limit(5m)
   with_server(() => {
     team = Team()
-    (voters, val) = (team.voters, team.val)
+    (voters, val) = ([team.ann, team.bob, team.cy], team.val)
     var rng = random.new(seed), plots = List<Plot>()
     for house in House.all {
       spot = Spot {
@@ -486,7 +472,7 @@ test "the server agrees with a plain model" (seed: u32, steps: Steps) {
     }
 
     expect_same_reports(world.plots)
-    expect_same_work(voters[Int(Voter.bo)], :bo, world.plots)
+    expect_same_work(voters[Int(Voter.bob)], :bob, world.plots)
     for at, plot in world.plots { expect_same_evidence(voters, code_at(at), plot) }
   })
 }
@@ -495,7 +481,7 @@ test "whatever fails, a vote is saved with its verdict or not at all" {
   set_time_limit(5m)
   with_server(() => {
     register(["b1 d v s"])
-    voters = [join("ann", :volunteer), join("bo", :volunteer)]
+    voters = [join("ann", :volunteer), join("bob", :volunteer)]
     answers = [Answer.destroyed, Answer.minor]
 
     // Each answer has a vote already, so that either new one would decide the verdict.
@@ -528,7 +514,7 @@ test "a queue that's read while a vote and a move are saved is the queue of one 
     spots_after = [Spot { ..at, district: :north, square: :s3 }, spots[1], spots[2]]
     for number, spot in spots { register([line(code_at(number), spot)]) }
     ann = join("ann", :volunteer)
-    expect vote(join("bo", :volunteer), "h1", :destroyed).status() == 200
+    expect vote(join("bob", :volunteer), "h1", :destroyed).status() == 200
 
     var possible = List<Text>()
     for layout in [spots, spots_after] {
@@ -565,26 +551,23 @@ fn before_a_picture(team: Team) -> World {
   steps: List<Step> = [
     :cast(:ann, :h0, :undamaged),
     :cast(:ann, :h1, :minor),
-    :cast(:bo, :h1, :minor),
+    :cast(:bob, :h1, :minor),
     :give(:h1, :destroyed),
   ]
   team.play(steps, edit world)
   world
 }
 
-// Returns each building's summary and its earlier ones, in the order of their codes.
-fn World.records(self) -> List<List<Text>> { @plots.map(plot => [plot.summary()] + plot.earlier) }
+// Returns each building's states, in the order of their codes.
+fn World.states(self) -> List<List<Text>> { @plots.map(plot => plot.states()) }
 
-fn saved_records() -> List<List<Text>> {
-  scene.column(admin().get("/buildings"), "code").words().map(code => {
-    shown = admin().get("/buildings/{code}")
-    [summary(shown, "building.", "")] + earlier_summaries(shown)
-  })
+fn saved_states() -> List<List<Text>> {
+  scene.column(admin().get("/buildings"), "code").words().map(code => scene.states(code))
 }
 
 const rivals: List<Step> = [
-  :cast_from(:first, :bo, :h0, :undamaged),
-  :cast_from(:p1, :bo, :h0, :undamaged),
+  :cast_from(:first, :bob, :h0, :undamaged),
+  :cast_from(:p1, :bob, :h0, :undamaged),
   :give_from(:first, :h1, :major),
   :withdraw(:ann, :h0),
   :lift_from(:first, :h1),
@@ -610,7 +593,7 @@ test "a picture and a request that overlaps it are saved or refused as if one ca
       var after = copy world, replies: List<Text> = ["", ""]
       for at in order { replies[at] = after.apply(steps[at]) }
       _ = after.apply(last)
-      (replies, after.records())
+      (replies, after.states())
     })
 
     // One account's writes take turns anyway, so a second picture is the admin's.
@@ -620,7 +603,7 @@ test "a picture and a request that overlaps it are saved or refused as if one ca
     })
 
     register([line("z", in_square(:s1))])
-    expect possible.has((replies, saved_records()))
+    expect possible.has((replies, saved_states()))
   })
 }
 
@@ -633,11 +616,11 @@ test "whatever fails, a picture is recorded once, for all of its squares or for 
     expected = after.record(:p1, of_two_squares)
 
     reply = simulate(() => record(team.cora, "p1", :aftershock, ["s1", "s2"]))
-    saved = saved_records()
-    expect saved == after.records() or (saved == before.records() and reply.end is not :status(200))
+    saved = saved_states()
+    expect saved == after.states() or (saved == before.states() and reply.end is not :status(200))
 
     expect team.send(:record(:p1, of_two_squares), before.plots) == expected
-    expect saved_records() == after.records()
+    expect saved_states() == after.states()
   })
 }
 
@@ -665,7 +648,7 @@ test "no move leaves a building standing on a word from before its new square's 
       var steps = List<Step>()
       for at, house in House.all[..2] {
         if round.agreed[at] is some(answer) {
-          steps.extend([Step.cast(:ann, house, answer), :cast(:bo, house, answer)])
+          steps.extend([Step.cast(:ann, house, answer), :cast(:bob, house, answer)])
           voted_in[at] = now
         }
 
@@ -694,12 +677,12 @@ test "no move leaves a building standing on a word from before its new square's 
       }
     }
 
-    expect saved_records() == world.records()
+    expect saved_states() == world.states()
   })
 }
 
 const rivals_of_a_move: List<Step> = [
-  :cast_from(:first, :bo, :h2, :undamaged),
+  :cast_from(:first, :bob, :h2, :undamaged),
   :give_from(:first, :h2, :major),
   :give_from(:p1, :h2, :major),
   :move(:h2, in_square(:s1)),
@@ -718,11 +701,11 @@ test "a move into a shaken square and a request that overlaps it act as if one c
     possible = [[0, 1], [1, 0]].map(order => {
       var after = copy world, replies: List<Text> = ["", ""]
       for at in order { replies[at] = after.apply(steps[at]) }
-      (replies, after.records())
+      (replies, after.states())
     })
 
     replies = simulate(only: [], () => tasks.map_index(2, at => team.send(steps[at], world.plots)))
-    expect possible.has((replies, saved_records()))
+    expect possible.has((replies, saved_states()))
   })
 }
 
@@ -807,7 +790,7 @@ test "a work list that's read while a vote and a picture are saved is the list o
       work_of(after.plots, :ann, _ => true).join(" ")
     })
 
-    ann = team.voters[Int(Voter.ann)]
+    ann = team.ann
     lists = simulate(only: [], () => tasks.map_index(3, task => {
       if steps.get(task) is some(step) { _ = team.send(step, world.plots) }
       scene.column(ann.get("/buildings?not_voted_by=ann"), "code")

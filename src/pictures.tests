@@ -1,37 +1,12 @@
 import keys
 import tasks
-import server/scenarios { Reply, TestClient, anonymous, wait }
+import server/scenarios { anonymous, wait }
 import ./scene {
-  admin, column, join, lift, listed, range, record, refusal, register, rule, vote, with_server,
+  Team, admin, column, history, join, lift, listed, range_of, range_of_square, record, refusal,
+  register, rule, state, vote, with_server,
 }
 
 with scenarios, Keys, keys.KeyChecks = scene.fake_keys()
-
-// Returns a verdict and its picture, and then each vote, as in "minor p2: minor minor".
-fn describe(shown: Reply, building: Str, evidence: Str) -> Text {
-  var line = "{shown.text_at("{building}verdict")} {shown.text_at("{building}picture")}:"
-  for answer in Answer.all {
-    line.add(" {answer.name}".repeat(shown.int_at("{evidence}votes.{answer.name}")))
-  }
-
-  if shown.json_at("{evidence}ruling") != "null" {
-    line.add(" ruled {shown.text_at("{evidence}ruling.answer")}")
-  }
-
-  line
-}
-
-fn state(building: Str) -> Text {
-  describe(admin().get("/buildings/{building}"), "building.", "")
-}
-
-fn history(building: Str) -> List<Text> {
-  shown = admin().get("/buildings/{building}")
-  List.filled_by(
-    shown.int_at("earlier.size"),
-    at => describe(shown, "earlier.{at}.", "earlier.{at}."),
-  )
-}
 
 const graded: [Str] = ["lone", "split", "cloud", "standing", "fallen", "condemned", "elsewhere"]
 
@@ -171,26 +146,6 @@ test "every building that a picture reaches keeps a record of how it stood, newe
 
 // ## One relief effort, from cloud to aftershock
 
-data Team { ann: TestClient, bob: TestClient, cy: TestClient, val: TestClient, cora: TestClient }
-
-fn Team.new() -> Team {
-  Team {
-    ann: join("ann", :volunteer),
-    bob: join("bob", :volunteer),
-    cy: join("cy", :volunteer),
-    val: join("val", :validator),
-    cora: join("cora", :coordinator),
-  }
-}
-
-fn Team.agree(self, building: Str, answer: Answer, picture: Str? = none) {
-  for voter in [@ann, @bob] {
-    expect vote(voter, building, answer, picture).status() == 200
-  }
-}
-
-fn range_of(district: Str) -> Text { range(admin().get("/districts/{district}"), "district.") }
-
 fn Team.grade_under_cloud(self) {
   register(["a1 a v s1", "a2 a v s1", "a3 a v s1", "a4 a v s1", "b1 b v s2", "b2 b v s2"])
   @agree("a1", :undamaged)
@@ -316,8 +271,6 @@ test "squares are reopened after cloud and after an aftershock" {
 }
 
 // ## A relief effort with mistakes in it
-
-fn range_of_square(square: Str) -> Text { range(admin().get("/squares/{square}")) }
 
 fn Team.move_into_a_shaken_square(self) {
   register(["a1 a v s9", "a2 a v s1", "a3 a v s9"])

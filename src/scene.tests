@@ -101,10 +101,67 @@ pub fn range(reply: Reply, path: Str = "") -> Text {
   "{reply.int_at("{path}destroyed.low")}..{reply.int_at("{path}destroyed.high")}"
 }
 
+pub fn range_of(district: Str) -> Text { range(admin().get("/districts/{district}"), "district.") }
+
+pub fn range_of_square(square: Str) -> Text { range(admin().get("/squares/{square}")) }
+
 // Returns each square in the queue or the retakes, with its impact and its `uncertain`.
 pub fn listed(path: Str = "/queue") -> List<Text> {
   queue = admin().get(path)
   List.filled_by(queue.int_at("items.size"), at => {
     ["square", "impact", "uncertain"].map(field => queue.text_at("items.{at}.{field}")).join(" ")
   })
+}
+
+// Returns a verdict and its picture, then each vote and any ruling, from the fields at these two
+// paths of a reply.
+fn describe(shown: Reply, building: Str, evidence: Str) -> Text {
+  var line = "{shown.text_at("{building}verdict")} {shown.text_at("{building}picture")}:"
+  for answer in Answer.all {
+    line.add(" {answer.name}".repeat(shown.int_at("{evidence}votes.{answer.name}")))
+  }
+
+  if shown.json_at("{evidence}ruling") != "null" {
+    line.add(" ruled {shown.text_at("{evidence}ruling.answer")}")
+  }
+
+  line
+}
+
+// Returns how the building in a reply stands, as in "major p2: minor minor ruled major", and then
+// how it stood under each earlier picture.
+pub fn states_in(shown: Reply) -> List<Text> {
+  earlier = List.filled_by(shown.int_at("earlier.size"), at => "earlier.{at}.")
+  [describe(shown, "building.", "")] + earlier.map(path => describe(shown, path, path))
+}
+
+pub fn states(building: Str) -> List<Text> { states_in(admin().get("/buildings/{building}")) }
+
+pub fn state(building: Str) -> Text { states(building)[0] }
+
+pub fn history(building: Str) -> List<Text> { states(building)[1..] }
+
+// Three volunteers, a validator and a coordinator.
+pub data Team {
+  ann: TestClient,
+  bob: TestClient,
+  cy: TestClient,
+  val: TestClient,
+  cora: TestClient,
+}
+
+pub fn Team.new() -> Team {
+  Team {
+    ann: join("ann", :volunteer),
+    bob: join("bob", :volunteer),
+    cy: join("cy", :volunteer),
+    val: join("val", :validator),
+    cora: join("cora", :coordinator),
+  }
+}
+
+pub fn Team.agree(self, building: Str, answer: Answer, picture: Str? = none) {
+  for voter in [@ann, @bob] {
+    expect vote(voter, building, answer, picture).status() == 200
+  }
 }
