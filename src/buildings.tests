@@ -360,14 +360,11 @@ test "batches that arrive together are saved or refused as if one came first" {
       Sent { places: [none, :district, :district], move },
     ]
 
-    possible = [[0, 1], [1, 0]].map(order => {
-      var places = copy start, statuses: List<Int> = [200, 200]
-      for at in order {
-        if not apply(edit places, batches[at]).is_empty() { statuses[at] = 409 }
-      }
-
-      (statuses, sites_at(places))
-    })
+    possible = scene.both_orders(
+      start,
+      (places, at) => if apply(edit places, batches[at]).is_empty() { 200 } else { 409 },
+      places => sites_at(places),
+    )
 
     statuses = simulate(only: [], () => tasks.map_index(2, at => send(batches[at]).status()))
     expect possible.has((statuses, saved_sites()))

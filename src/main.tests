@@ -12,7 +12,7 @@ import ./model {
   District, House, Picture, PictureCode, Plot, Spot, Square, Step, Village, Voter, World, code_at,
   in_square,
 }
-import ./scene { Team, admin, join, record, register, rule, vote, with_server }
+import ./scene { Team, admin, both_orders, join, record, register, rule, vote, with_server }
 import ./verdict { Answer }
 
 with scenarios, Keys, keys.KeyChecks = scene.fake_keys()
@@ -156,13 +156,14 @@ test "a picture and a request that overlaps it are saved or refused as if one ca
     world = before_a_picture(team)
 
     // The building that's added last shows which picture is s1's latest.
-    last = Step.add(in_square(:s1))
-    possible = [[0, 1], [1, 0]].map(order => {
-      var after = copy world, replies: List<Text> = ["", ""]
-      for at in order { replies[at] = after.apply(steps[at]) }
-      _ = after.apply(last)
-      (replies, after.states())
-    })
+    possible = both_orders(
+      world,
+      (after, at) => after.apply(steps[at]),
+      after => {
+        _ = after.apply(:add(in_square(:s1)))
+        after.states()
+      },
+    )
 
     // One account's writes take turns anyway, so a second picture is the admin's.
     teams = [copy team, Team { ..copy team, cora: admin() }]
@@ -262,11 +263,7 @@ test "a move into a shaken square and a request that overlaps it act as if one c
     team = Team()
     var world = before_a_picture(team)
     play(team, [:cast(:ann, :h2, :undamaged), :record(:p1, of_two_squares)], edit world)
-    possible = [[0, 1], [1, 0]].map(order => {
-      var after = copy world, replies: List<Text> = ["", ""]
-      for at in order { replies[at] = after.apply(steps[at]) }
-      (replies, after.states())
-    })
+    possible = both_orders(world, (after, at) => after.apply(steps[at]), after => after.states())
 
     replies = simulate(only: [], () => tasks.map_index(2, at => send(team, steps[at], world.plots)))
     expect possible.has((replies, saved_states()))

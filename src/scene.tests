@@ -141,6 +141,20 @@ pub fn state(building: Str) -> Text { states(building)[0] }
 
 pub fn history(building: Str) -> List<Text> { states(building)[1..] }
 
+// Takes two requests through a model, in each order. `apply` takes request 0 or 1, and returns its
+// reply. For each order, this returns the replies to 0 and 1, and what `saved` then finds.
+pub fn both_orders<Model: Copy + Owned, R: Copy + Owned, Saved: Owned>(
+  before: Model,
+  apply: fn(edit Model, Int) -> R,
+  saved: fn(edit Model) -> Saved,
+) -> List<(List<R>, Saved)> {
+  [0, 1].map(first => {
+    var after = copy before
+    replies = [first, 1 - first].map(at => apply(edit after, at))
+    (if first == 0 { replies } else { replies.reversed() }, saved(edit after))
+  })
+}
+
 // Three volunteers, a validator and a coordinator.
 pub data Team {
   ann: TestClient,
