@@ -12,4 +12,4 @@ limits src/main.stet
   nobody may use db.unchecked
 
   // The only text from a caller that an error may repeat is a building's code.
-  only src/buildings may use error.any_text
+  only src/registration may use error.any_text

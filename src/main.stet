@@ -19,6 +19,7 @@ import ./places
 import ./grading
 import ./buildings
 import ./pictures
+import ./registration
 
 // A route that reads or changes everyone's votes would need one of these, so it can't be added
 // unnoticed. Of the functions that are let off, only the first two reach votes. One reads them
@@ -54,6 +55,7 @@ fn add_routes(edit router: http.Router<access.Identity>) {
   // key.
   router.ignore_idempotency_keys()
   accounts.add_routes(edit router)
+  registration.add_routes(edit router)
   buildings.add_routes(edit router)
   grading.add_routes(edit router)
   pictures.add_routes(edit router)
