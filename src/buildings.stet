@@ -64,18 +64,18 @@ fn list_buildings(
 
     // An empty list of an unknown place could be taken for one with no damage, or no work left.
     if page.items.is_empty() {
-      find_place(edit tx, Filter { district: filter.district, village: filter.village })
-      find_place(edit tx, Filter { square: filter.square })
+      refuse_if_empty(edit tx, Filter { district: filter.district, village: filter.village })
+      refuse_if_empty(edit tx, Filter { square: filter.square })
     }
 
     page
   }))
 }
 
-// Fails with 404 if this names a place, and that has no building.
-fn find_place(edit tx: Tx, place: Filter) {
-  if place == Filter {} { return }
-  _ = error.found(tx.one<Code>("select code from {matching(place, none)} limit 1"))
+// Fails with 404 if no building passes the filter, unless that names nothing.
+fn refuse_if_empty(edit tx: Tx, filter: Filter) {
+  if filter == Filter {} { return }
+  _ = error.found(tx.one<Code>("select code from {matching(filter, none)} limit 1"))
 }
 
 fn matching(filter: Filter, voted: sql.Rows<access.Votes>?) -> sql.Rows<access.Buildings> {

@@ -30,6 +30,7 @@ pub const tally_columns: Sql = """
   count(*) filter (where verdict = 'destroyed') as destroyed
   """
 
+// A square, a village or a district, with its buildings counted by verdict.
 pub data Place { code: Text, tally: Tally }
 pub Place is Row { keyed_by = ["code"] }
 

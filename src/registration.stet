@@ -46,6 +46,90 @@ fn register_batch(admin: Admin, edit tx: Tx, batch: Batch) -> Registered {
   Registered { registered: sites.size }
 }
 
+// Fails if a known code is sent with another location. The insert comes first because it waits for
+// any batch that's adding the same code, whose building a look beforehand would miss.
+fn add_new(admin: Admin, edit tx: Tx, sites: [Site]) {
+  if insert(admin, edit tx, sites, :leave) == sites.size { return }
+
+  // The `any` keeps Postgres from walking through all of the buildings in order.
+  elsewhere = tx.one<Code>("""
+    select code from {access.buildings_to_register(admin)} join {as_new(sites)} sent using (code)
+    where building.code = any({sites.map(site => site.code)})
+      and (building.district, building.village, building.square, building.latitude, building.longitude)
+        <> (sent.district, sent.village, sent.square, sent.latitude, sent.longitude)
+    order by code limit 1
+    """)
+
+  if elsewhere is some(code) {
+    // A Code has only plain characters, so it's safe in a reply and in the log.
+    fail error.conflict(
+      error.any_text("building {code} is registered at another place, and no move was asked for"),
+      code: "known_code",
+    )
+  }
+}
+
+// A building that's moved keeps its verdict and its picture, unless it enters an aftershock. That
+// depends on the square that it leaves, so squares change last, once every building is locked.
+fn add_or_move(admin: Admin, edit tx: Tx, sites: [Site]) {
+  changing_square = sites.size - insert(admin, edit tx, sites, :lock_and_move_within_square)
+  if changing_square == 0 { return }
+
+  shaken = entering_an_aftershock(admin, edit tx, sites)
+  _ = insert(admin, edit tx, sites, :move_to_another_square)
+  if not shaken.is_empty() { pictures.shake(admin, edit tx, shaken) }
+}
+
+// Returns those for which an aftershock has named the square that's sent, and not the one that's
+// saved.
+fn entering_an_aftershock(admin: Admin, edit tx: Tx, sites: [Site]) -> List<Code> {
+  row.required(tx.one<List<Code>>("""
+    select array(
+      select code from {access.buildings_to_register(admin)} join {as_new(sites)} sent using (code)
+      where building.code = any({sites.map(site => site.code)}) and exists (
+        select picture from {access.aftershocks()} entered where entered.square = sent.square
+        except select picture from {access.aftershocks()} felt where felt.square = building.square))
+    """))
+}
+
+// ## The one statement that writes a batch
+
+// What happens to a building whose code is already registered.
+type IfKnown =
+  | leave
+  | lock_and_move_within_square  // One that's sent with another square is only locked.
+  | move_to_another_square
+
+// Postgres locks every row that a `do update` meets, whether or not its `where` is true. So locking
+// takes no statement of its own, and a batch that changes no square takes just one.
+fn IfKnown.clause(self) -> sql.Fragment<IfKnown> {
+  match self {
+    :leave => "do nothing"
+    :lock_and_move_within_square => """
+      do update set {sent_within_square} where building.square = excluded.square
+      """
+    :move_to_another_square => """
+      do update set {sent_within_square}, square = excluded.square
+      where building.square <> excluded.square
+      """
+  }
+}
+
+const sent_within_square: Sql = """
+  district = excluded.district, village = excluded.village,
+  latitude = excluded.latitude, longitude = excluded.longitude
+  """
+
+// Adds the buildings that are new. Returns how many it has added or moved.
+fn insert(admin: Admin, edit tx: Tx, sites: [Site], if_known: IfKnown) -> Int {
+  tx.execute_and_count("""
+    insert into {access.buildings_to_register(admin)}
+      (code, district, village, square, latitude, longitude, picture)
+    select * from {as_new(sites)} sent
+    on conflict (code) {if_known.clause()}
+    """)
+}
+
 data NewBuilding is Row { site: Site, picture: Code }
 
 // The sites as rows, in the same order, each with the picture that it takes if it's new.
@@ -60,62 +144,4 @@ fn as_new(sites: [Site]) -> sql.Rows<NewBuilding> {
       {sites.map(site => site.latitude)}::float8[], {sites.map(site => site.longitude)}::float8[]
     ) as sent (code, district, village, square, latitude, longitude)
     """
-}
-
-// A building that's moved keeps its verdict and its picture, unless an aftershock has named its new
-// square and not the one that it leaves.
-fn add_or_move(admin: Admin, edit tx: Tx, sites: [Site]) {
-  // This locks the others too, so that no batch changes their squares before they're looked at.
-  if place(admin, edit tx, sites, "building.square = excluded.square") == sites.size { return }
-
-  shaken = row.required(tx.one<List<Code>>("""
-    select array(
-      select code from {access.buildings_to_register(admin)} join {as_new(sites)} sent using (code)
-      where building.code = any({sites.map(site => site.code)}) and exists (
-        select picture from {access.aftershocks()} entered where entered.square = sent.square
-        except select picture from {access.aftershocks()} felt where felt.square = building.square))
-    """))
-  _ = place(admin, edit tx, sites, "building.square <> excluded.square")
-  if not shaken.is_empty() { pictures.shake(admin, edit tx, shaken) }
-}
-
-// Adds the new buildings, and moves the known ones that pass `only`. Returns how many that makes.
-fn place(admin: Admin, edit tx: Tx, sites: [Site], only: sql.Fragment<Site>) -> Int {
-  tx.execute_and_count("""
-    insert into {access.buildings_to_register(admin)}
-      (code, district, village, square, latitude, longitude, picture)
-    select * from {as_new(sites)} sent
-    on conflict (code) do update set district = excluded.district, village = excluded.village,
-      square = excluded.square, latitude = excluded.latitude, longitude = excluded.longitude
-    where {only}
-    """)
-}
-
-// Fails if a known code is sent with another place. The insert comes first because it waits for any
-// batch that's adding the same code, whose building a look beforehand would miss.
-fn add_new(admin: Admin, edit tx: Tx, sites: [Site]) {
-  (rows, sent) = (access.buildings_to_register(admin), as_new(sites))
-  added = tx.execute_and_count("""
-    insert into {rows} (code, district, village, square, latitude, longitude, picture)
-    select * from {sent} sent
-    on conflict (code) do nothing
-    """)
-  if added == sites.size { return }
-
-  // The `any` keeps Postgres from walking through all of the buildings in order.
-  elsewhere = tx.one<Code>("""
-    select code from {rows} join {sent} sent using (code)
-    where building.code = any({sites.map(site => site.code)})
-      and (building.district, building.village, building.square, building.latitude, building.longitude)
-        <> (sent.district, sent.village, sent.square, sent.latitude, sent.longitude)
-    order by code limit 1
-    """)
-
-  if elsewhere is some(code) {
-    // A Code has only plain characters, so it's safe in a reply and in the log.
-    fail error.conflict(
-      error.any_text("building {code} is registered at another place, and no move was asked for"),
-      code: "known_code",
-    )
-  }
 }
