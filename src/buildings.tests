@@ -1,7 +1,10 @@
 import keys
 import tasks
 import server/scenarios { TestClient, anonymous }
-import ./scene { admin, column, join, record, register, rule, vote, with_server }
+import ./driver { before_a_picture, line, of_two_squares, send, world_of }
+import ./expected { read_work, work_of }
+import ./model { District, House, Plot, Spot, Square, Step, Village, in_square }
+import ./scene { Team, admin, column, join, record, register, rule, vote, with_server }
 
 with scenarios, Keys, keys.KeyChecks = scene.fake_keys()
 
@@ -20,6 +23,8 @@ test "new buildings are unseen, and can be listed by place" {
     expect column(ann.get("/buildings?after={next}"), "code") == "b3"
   })
 }
+
+// ## Places that may not exist
 
 test "a list's other refusals come before a 404, and a page past a place's last building isn't one" {
   with_server(() => {
@@ -47,6 +52,41 @@ test "a place that's registered while it's listed is either unknown, or has its 
     })
 
     expect listed.status() == 404 or column(listed, "code") == "b"
+  })
+}
+
+type FewSpots = List<Spot> where it.size <= 4
+
+fn Plot.passes(self, filters: [Text]) -> Bool {
+  filters.all(filter => filter.is_empty() or @filters().has(filter))
+}
+
+// No filter, and then one for each of the names.
+fn choices(field: Str, names: [Str]) -> List<Text> {
+  [Text("")] + names.map(name => "&{field}={name}")
+}
+
+// The harm: a place that doesn't exist is listed as if it had no damage, or no work left.
+test "a list gets 404 exactly when it names a place that has no building" (spots: FewSpots) {
+  set_time_limit(5m)
+  with_server(() => {
+    plots = world_of(spots).plots
+    ann = join("ann", :volunteer)
+    for district in choices("district", District.all.map(place => place.name)) {
+      for village in choices("village", Village.all.map(place => place.name)) {
+        for square in choices("square", Square.all.map(place => place.name)) {
+          path = "/buildings?limit=9{district}{village}{square}"
+          replies = [ann.get("{path}&not_voted_by=ann"), ann.get("{path}&verdict=destroyed")]
+          named: List<List<Text>> = [[district, village], [square]]
+          if named.all(place => place.join("") == "" or plots.any(plot => plot.passes(place))) {
+            work = work_of(plots, :ann, plot => plot.passes([district, village, square]))
+            expect replies.map(reply => column(reply, "code")) == [work.join(" "), ""]
+          } else {
+            expect replies.map(reply => reply.status()) == [404, 404]
+          }
+        }
+      }
+    }
   })
 }
 
@@ -151,5 +191,61 @@ test "an account keeps its work list under a new token, in any role" {
     register(["b1 d v s", "b2 d v s"])
     expect vote(join("ann", :volunteer), "b1", :minor).status() == 200
     for role in access.Role.all { expect work(join("ann", role), "ann") == "b2" }
+  })
+}
+
+// ## Work lists that are read while their volunteer works
+
+// For each page, the volunteer votes on some of its buildings, and maybe on one that's anywhere.
+data Visit { on_page: [Bool; 2], elsewhere: House? }
+
+test "a volunteer who votes between pages misses no building, and gets none twice" (
+  visits: [Visit; 5],
+) {
+  with_server(() => {
+    for house in House.all { register([line(house.name, in_square(:s1))]) }
+    ann = join("ann", :volunteer)
+    var voted = Set<Text>(), pages = 0
+    shown = read_work(ann, :ann, "", page => {
+      expect page.all(code => not voted.has(code))
+      var chosen = List<Text>()
+      for at, code in page {
+        if visits[pages].on_page[at] { chosen.push(code) }
+      }
+
+      if visits[pages].elsewhere is some(house) { chosen.push(house.name) }
+      for code in chosen { expect vote(ann, code, :minor).status() == 200 }
+      voted.extend(chosen)
+      pages += 1
+    })
+
+    expect Set.of(shown).size == shown.size
+    expect House.all.all(house => shown.has(house.name) or voted.has(house.name))
+  })
+}
+
+// The picture brings back h0 and h1 together, and the vote takes out h2.
+test "a work list that's read while a vote and a picture are saved is the list of one moment" {
+  set_time_limit(5m)
+  with_server(() => {
+    team = Team()
+    world = before_a_picture(team)
+    steps: List<Step> = [:cast(:ann, :h2, :minor), :record(:p1, of_two_squares)]
+    possible = [steps[..0], steps[..1], steps[1..], steps[..]].map(saved => {
+      var after = copy world
+      for step in saved { _ = after.apply(step) }
+      work_of(after.plots, :ann, _ => true).join(" ")
+    })
+
+    ann = team.ann
+    lists = simulate(only: [], () => tasks.map_index(3, task => {
+      if steps.get(task) is some(step) { _ = send(team, step, world.plots) }
+      column(ann.get("/buildings?not_voted_by=ann"), "code")
+    }))
+
+    // Each of the first two was read after its own write had been answered.
+    expect lists[0] == possible[1] or lists[0] == possible[3]
+    expect lists[1] == possible[2] or lists[1] == possible[3]
+    expect possible.has(lists[2])
   })
 }

@@ -168,6 +168,33 @@ test "a vote that's sent again after a lost reply counts once" {
   })
 }
 
+test "whatever fails, a vote is saved with its verdict or not at all" {
+  set_time_limit(5m)
+  with_server(() => {
+    register(["b1 d v s"])
+    voters = [join("ann", :volunteer), join("bob", :volunteer)]
+    answers = [Answer.destroyed, Answer.minor]
+
+    // Each answer has a vote already, so that either new one would decide the verdict.
+    for answer in answers { _ = vote(join(answer.name, :volunteer), "b1", answer) }
+    replies = simulate(() => tasks.map_index(2, at => vote(voters[at], "b1", answers[at])))
+
+    shown = admin().get("/buildings/b1")
+    saved = answers.map(answer => shown.int_at("votes.{answer.name}") - 1)
+    for at in 0..2 {
+      if replies[at].end is :status(200) { expect saved[at] == 1 }
+    }
+
+    expect shown.text_at("building.verdict") == match saved {
+      [0, 0] => "disputed"
+      [1, 0] => "destroyed"
+      [0, 1] => "minor"
+      [1, 1] => "disputed"
+      else => panic("a vote was counted twice")
+    }
+  })
+}
+
 test "a ruling overrides earlier and later votes, until it's lifted" {
   with_building(() => {
     (ann, bo, val) = (join("ann", :volunteer), join("bo", :volunteer), join("val", :validator))

@@ -1,9 +1,11 @@
 import keys
 import tasks
 import server/scenarios { anonymous, wait }
+import ./driver { before_a_picture, line, of_two_squares, saved_states, send }
+import ./model { Step, in_square }
 import ./scene {
-  Team, admin, column, history, join, lift, listed, range_of, range_of_square, record, refusal,
-  register, rule, state, vote, with_server,
+  Team, admin, both_orders, column, history, join, lift, listed, range_of, range_of_square, record,
+  refusal, register, rule, state, vote, with_server,
 }
 
 with scenarios, Keys, keys.KeyChecks = scene.fake_keys()
@@ -141,6 +143,68 @@ test "every building that a picture reaches keeps a record of how it stood, newe
       expect history(building)
         == if building == "elsewhere" { [] } else { [at_z[at], at_first[at]] }
     }
+  })
+}
+
+// ## Pictures that overlap other requests
+
+const rivals: List<Step> = [
+  :cast_from(:first, :bob, :h0, :undamaged),
+  :cast_from(:p1, :bob, :h0, :undamaged),
+  :give_from(:first, :h1, :major),
+  :withdraw(:ann, :h0),
+  :lift_from(:first, :h1),
+  :lift_from(:p1, :h1),
+  :add(in_square(:s1)),
+  :move(:h2, in_square(:s1)),
+  :move(:h0, in_square(:s3)),
+  :record(:p1, of_two_squares),
+  :record(:p1, model.Picture { reason: :aftershock, squares: [false, false, true, false] }),
+  :record(:p2, model.Picture { reason: :clearer, squares: [true, true, true, false] }),
+]
+
+test "a picture and a request that overlaps it are saved or refused as if one came first" {
+  set_time_limit(5m)
+  steps: List<Step> = [:record(:p1, of_two_squares), each(rivals)]
+  with_server(() => {
+    team = Team()
+    world = before_a_picture(team)
+
+    // The building that's added last shows which picture is s1's latest.
+    possible = both_orders(
+      world,
+      (after, at) => after.apply(steps[at]),
+      after => {
+        _ = after.apply(:add(in_square(:s1)))
+        after.states()
+      },
+    )
+
+    // One account's writes take turns anyway, so a second picture is the admin's.
+    teams = [copy team, Team { ..copy team, cora: admin() }]
+    replies = simulate(only: [], () => {
+      tasks.map_index(2, at => send(teams[at], steps[at], world.plots))
+    })
+
+    register([line("z", in_square(:s1))])
+    expect possible.has((replies, saved_states()))
+  })
+}
+
+test "whatever fails, a picture is recorded once, for all of its squares or for none" {
+  set_time_limit(5m)
+  with_server(() => {
+    team = Team()
+    before = before_a_picture(team)
+    var after = copy before
+    expected = after.record(:p1, of_two_squares)
+
+    reply = simulate(() => record(team.cora, "p1", :aftershock, ["s1", "s2"]))
+    saved = saved_states()
+    expect saved == after.states() or (saved == before.states() and reply.end is not :status(200))
+
+    expect send(team, :record(:p1, of_two_squares), before.plots) == expected
+    expect saved_states() == after.states()
   })
 }
 

@@ -1,6 +1,11 @@
 import keys
+import tasks
 import server/scenarios { TestClient, anonymous }
+import ./driver { line, world_of }
+import ./expected { queue_of }
+import ./model { Plot, Spot }
 import ./scene { admin, column, join, listed, range, register, rule, vote, with_server }
+import ./verdict { Answer }
 
 with scenarios, Keys, keys.KeyChecks = scene.fake_keys()
 
@@ -134,5 +139,38 @@ test "the retakes count just the obscured buildings, against the districts' whol
     expect listed("/retakes") == ["cloud 0.500000 2", "edge 0.250000 1"]
     expect val.get("/retakes").json_at("items.0.districts") == `["a"]`
     expect listed("/retakes?limit=1") == ["cloud 0.500000 2"]
+  })
+}
+
+// The queue reads the districts and the squares. Here the move empties one district and starts
+// another, and the vote changes a range, so reads from two moments would panic or fit no state.
+test "a queue that's read while a vote and a move are saved is the queue of one moment" {
+  set_time_limit(5m)
+  with_server(() => {
+    at = Spot { district: :east, village: :bazar, square: :s1 }
+    spots = [Spot { ..at, district: :hill }, at, Spot { ..at, square: :s2 }]
+    spots_after = [Spot { ..at, district: :north, square: :s3 }, spots[1], spots[2]]
+    _ = world_of(spots)
+    ann = join("ann", :volunteer)
+    expect vote(join("bob", :volunteer), "h1", :destroyed).status() == 200
+
+    var possible = List<Text>()
+    for layout in [spots, spots_after] {
+      for cast in [none, some(Answer.destroyed)] {
+        var plots = layout.map(spot => Plot { spot })
+        plots[1].votes = [cast, :destroyed, none]
+        possible.push(queue_of(plots))
+      }
+    }
+
+    replies = simulate(only: [], () => tasks.map_index(4, task => match task {
+      0 => vote(ann, "h1", :destroyed)
+      1 => admin().post("/buildings", scene.with_move(scene.batch([line("h0", spots_after[0])])))
+      else => admin().get("/queue")
+    }))
+
+    expect replies.map(reply => reply.status()) == [200, 200, 200, 200]
+    for reply in replies[2..] { expect possible.has(reply.json_at("items")) }
+    expect admin().get("/queue").json_at("items") == possible[3]
   })
 }
