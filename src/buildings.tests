@@ -26,6 +26,27 @@ test "new buildings are unseen, and can be listed by place" {
 
 // ## Places that may not exist
 
+test "a misspelled or emptied place gets 404, and one that exists gets a list, even an empty one" {
+  with_server(() => {
+    (ann, _) = (join("ann", :volunteer), join("bob", :volunteer))
+    register(["a1 a v s9", "b1 b v s3", "c1 c v s5"])
+    scene.move(["a1 a w s8"])
+    unknown = [
+      "district=d9&verdict=destroyed",
+      "square=s99&not_voted_by=ann",
+      "square=s9",
+      "district=b&village=w",
+    ]
+    for query in unknown { expect ann.get("/buildings?{query}").status() == 404 }
+    expect column(ann.get("/buildings?village=w"), "code") == "a1"
+    for query in ["district=c&verdict=destroyed", "district=a&square=s3"] {
+      expect ann.get("/buildings?{query}").json_at("items") == "[]"
+    }
+
+    expect ann.get("/buildings?square=s99&not_voted_by=bob").status() == 403
+  })
+}
+
 test "a list's other refusals come before a 404, and a page past a place's last building isn't one" {
   with_server(() => {
     expect column(admin().get("/buildings?district=&village=&square=&verdict=minor"), "code") == ""

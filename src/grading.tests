@@ -1,7 +1,10 @@
 import keys
 import tasks
 import server/scenarios { anonymous, wait }
-import ./scene { admin, join, lift, refusal, register, rule, set_role, vote, with_server }
+import ./scene {
+  Team, admin, history, join, lift, range_of, record, refusal, register, rule, set_role, state,
+  vote, with_server,
+}
 
 with scenarios, Keys, keys.KeyChecks = scene.fake_keys()
 
@@ -107,27 +110,6 @@ test "a vote or a ruling is only saved if it names the building's picture" {
 
     expect vote(ann, "b1", :minor, "first").text_at("verdict") == "unseen"
     expect rule(val, "b1", :major, "first").text_at("verdict") == "major"
-  })
-}
-
-test "a lift has to name the building's picture, whether or not there's a ruling" {
-  has_ruling = each(false, true)
-  with_building(() => {
-    val = join("val", :validator)
-    _ = scene.record(admin(), "p", :clearer, ["s1"])
-    if has_ruling { _ = rule(val, "b1", :major, "p") }
-    before = val.get("/buildings/b1").body
-    for picture in [none, some("first"), some("never")] {
-      expect refusal(lift(val, "b1", picture)) == "409 stale_picture"
-    }
-
-    for query in ["picture", "picture=", "picture=P", "picture=p%20", "picture=first&picture=p"] {
-      expect val.delete("/buildings/b1/ruling?{query}").status() == 400
-    }
-
-    expect lift(val, "b2", "p").status() == 404 and lift(admin(), "b1", "P").status() == 403
-    expect val.get("/buildings/b1").body == before
-    expect lift(join("wen", :validator), "b1", "p").text_at("verdict") == "unseen"
   })
 }
 
@@ -274,5 +256,63 @@ test "a ruling that's still arriving when its validator is made a coordinator is
     )
 
     expect saved_verdict() == "unseen" and status == 403
+  })
+}
+
+// ## Lifting a ruling after a picture
+
+test "a lift has to name the building's picture, whether or not there's a ruling" {
+  has_ruling = each(false, true)
+  with_building(() => {
+    val = join("val", :validator)
+    _ = record(admin(), "p", :clearer, ["s1"])
+    if has_ruling { _ = rule(val, "b1", :major, "p") }
+    before = val.get("/buildings/b1").body
+    for picture in [none, some("first"), some("never")] {
+      expect refusal(lift(val, "b1", picture)) == "409 stale_picture"
+    }
+
+    for query in ["picture", "picture=", "picture=P", "picture=p%20", "picture=first&picture=p"] {
+      expect val.delete("/buildings/b1/ruling?{query}").status() == 400
+    }
+
+    expect lift(val, "b2", "p").status() == 404 and lift(admin(), "b1", "P").status() == 403
+    expect val.get("/buildings/b1").body == before
+    expect lift(join("wen", :validator), "b1", "p").text_at("verdict") == "unseen"
+  })
+}
+
+test "a lift from an earlier picture leaves a newer ruling alone" {
+  with_server(() => {
+    team = Team()
+    register(["c1 c v s5"])
+    _ = rule(team.val, "c1", :minor)
+    expect record(team.cora, "p", :aftershock, ["s5"]).status() == 200
+    expect rule(join("vic", :validator), "c1", :destroyed, "p").status() == 200
+
+    expect refusal(lift(team.val, "c1")) == "409 stale_picture"
+    expect refusal(lift(team.val, "c1", "first")) == "409 stale_picture"
+    expect lift(team.val, "c1", "P").status() == 400
+    expect range_of("c") == "1..1"
+    expect lift(team.val, "c1", "p").text_at("verdict") == "unseen"
+    expect range_of("c") == "0..1"
+  })
+}
+
+test "lifting a ruling that an aftershock kept doesn't bring back the votes that it set aside" {
+  with_server(() => {
+    team = Team()
+    register(["c1 c v s3"])
+    team.agree("c1", :undamaged)
+    _ = rule(team.val, "c1", :destroyed)
+    ruling = admin().get("/buildings/c1").json_at("ruling")
+    expect record(team.cora, "p", :aftershock, ["s3"]).int_at("reopened") == 0
+    expect state("c1") == "destroyed p: ruled destroyed" and range_of("c") == "1..1"
+    expect admin().get("/buildings/c1").json_at("ruling") == ruling
+
+    expect lift(team.val, "c1", "p").text_at("verdict") == "unseen"
+    expect range_of("c") == "0..1"
+    expect history("c1") == ["destroyed first: undamaged undamaged ruled destroyed"]
+    expect admin().get("/buildings/c1").json_at("earlier.0.ruling") == ruling
   })
 }

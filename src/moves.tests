@@ -4,10 +4,73 @@ import tasks
 import server/scenarios
 import ./driver { before_a_picture, line, of_two_squares, play, saved_states, send, world_of }
 import ./model { House, Picture, PictureCode, Square, Step, code_at, in_square }
-import ./scene { Team, admin, both_orders, with_server }
+import ./scene {
+  Team, admin, both_orders, column, history, range_of_square, record, refusal, register, rule,
+  state, vote, with_server,
+}
 import ./verdict { Answer }
 
 with scenarios, Keys, keys.KeyChecks = scene.fake_keys()
+
+test "a move into a shaken square reopens a building once, and later moves keep its new grade" {
+  with_server(() => {
+    team = Team()
+    register(["a1 a v s9", "a2 a v s1", "a3 a v s9"])
+    for building in ["a1", "a2"] { team.agree(building, :undamaged) }
+    _ = vote(team.ann, "a3", :minor)
+    _ = rule(team.val, "a3", :destroyed)
+    expect record(team.cora, "p1", :aftershock, ["s1"]).status() == 200
+
+    // The second time changes nothing.
+    for _ in 0..2 {
+      scene.move(["a1 a v s1", "a3 a v s1"])
+      expect state("a1") == "unseen p1:"
+        and history("a1") == ["undamaged first: undamaged undamaged"]
+      expect state("a3") == "destroyed p1: ruled destroyed"
+      expect history("a3") == ["destroyed first: minor ruled destroyed"]
+      expect range_of_square("s1") == "1..3"
+      expect column(team.ann.get("/buildings?not_voted_by=ann"), "code") == "a1 a2 a3"
+    }
+
+    expect refusal(vote(team.ann, "a1", :minor)) == "409 stale_picture"
+    team.agree("a1", :minor, "p1")
+    expect range_of_square("s1") == "1..2"
+    for line in ["a1 a w s1", "a1 a w s8"] {
+      scene.move([line])
+      expect state("a1") == "minor p1: minor minor" and history("a1").size == 1
+    }
+  })
+}
+
+test "a move between pictured squares only reopens a building that missed an aftershock" {
+  with_server(() => {
+    team = Team()
+    register(["b1 b v s2", "b2 b v s3", "b3 b v s4"])
+    expect record(team.cora, "p2", :aftershock, ["s2", "s3"]).status() == 200
+    team.agree("b1", :major, "p2")
+    team.agree("b3", :major, "first")
+    expect record(team.cora, "p3", :clearer, ["s3", "s4"]).status() == 200
+    expect state("b3") == "major p3: major major"
+
+    scene.move(["b1 b v s3", "b3 b v s3"])
+    expect state("b1") == "major p2: major major" and state("b3") == "unseen p3:"
+    expect history("b3") == ["major p3: major major", "major first: major major"]
+    expect range_of_square("s3") == "0..2"
+  })
+}
+
+test "a destroyed building that's moved into a shaken square keeps its votes, under that picture" {
+  with_server(() => {
+    team = Team()
+    register(["a1 a v s1", "b1 b v s2"])
+    team.agree("b1", :destroyed)
+    expect record(team.cora, "p2", :clearer, ["s1"]).status() == 200
+    expect record(team.cora, "p3", :aftershock, ["s1"]).status() == 200
+    scene.move(["b1 b v s1"])
+    expect state("b1") == "destroyed p3: destroyed destroyed"
+    expect refusal(vote(team.cy, "b1", :minor, "first")) == "409 stale_picture"
+  })
+}
 
 // ## Any moves, against the model
 

@@ -4,8 +4,8 @@ import server/scenarios { anonymous, wait }
 import ./driver { before_a_picture, line, of_two_squares, saved_states, send }
 import ./model { Step, in_square }
 import ./scene {
-  Team, admin, both_orders, column, history, join, lift, listed, range_of, range_of_square, record,
-  refusal, register, rule, state, vote, with_server,
+  Team, admin, both_orders, column, history, join, lift, listed, range_of, record, refusal,
+  register, rule, state, vote, with_server,
 }
 
 with scenarios, Keys, keys.KeyChecks = scene.fake_keys()
@@ -81,21 +81,26 @@ test "a picture that's sent again gets its first reply, and no other may have it
 }
 
 test "a picture that's refused reaches none of its squares, and leaves its code free" {
+  is_from_admin = each(true, false)
   with_server(() => {
+    team = Team()
+    sender = if is_from_admin { admin() } else { team.cora }
     register(["b1 d v s1", "b2 d v s1", "b3 d v s2"])
-    expect record(admin(), "p", :clearer, ["s1", "nowhere"]).status() == 404
-    expect record(admin(), "p", :clearer, ["s1", "s2", "s1"]).status() == 400
-    expect record(admin(), "p", :clearer, []).status() == 400
-    expect record(admin(), "p", :clearer, ["S1"]).status() == 400
-    expect record(admin(), "May 12", :clearer, ["s1"]).status() == 400
-    expect admin().post("/pictures", `{"code":"p","reason":"rain","squares":["s1"]}`).status()
-      == 400
-    expect refusal(record(admin(), "first", :clearer, ["s1"])) == "409 known_picture"
-    clients = [anonymous(), join("ann", :volunteer), join("val", :validator)]
-    expect clients.map(client => record(client, "p", :clearer, ["s1"]).status()) == [401, 403, 403]
-    expect column(admin().get("/buildings"), "picture") == "first first first"
+    team.agree("b1", :obscured)
+    expect record(sender, "p", :clearer, ["s1", "nowhere"]).status() == 404
+    for squares in ["s1 s2 s1", "s1 s1", "", "S1"] {
+      expect record(sender, "p", :clearer, squares.words().list()).status() == 400
+    }
 
-    expect record(admin(), "p", :aftershock, ["s2"]).int_at("reopened") == 1
+    expect record(sender, "May 12", :clearer, ["s1"]).status() == 400
+    expect sender.post("/pictures", `{"code":"p","reason":"rain","squares":["s1"]}`).status() == 400
+    expect refusal(record(sender, "first", :clearer, ["s1"])) == "409 known_picture"
+    others = [anonymous(), team.ann, team.val]
+    expect others.map(other => record(other, "p", :clearer, ["s1"]).status()) == [401, 403, 403]
+    expect column(admin().get("/buildings"), "picture") == "first first first"
+    expect state("b1") == "obscured first: obscured obscured"
+
+    expect record(sender, "p", :aftershock, ["s2"]).int_at("reopened") == 1
     expect column(admin().get("/buildings"), "picture") == "first first p"
   })
 }
@@ -146,6 +151,84 @@ test "every building that a picture reaches keeps a record of how it stood, newe
   })
 }
 
+// ## From cloud to aftershock
+
+// Leaves a3, a4 and b2 obscured. Only a4 is by a ruling.
+fn graded_under_cloud() -> Team {
+  team = Team()
+  register(["a1 a v s1", "a2 a v s1", "a3 a v s1", "a4 a v s1", "b1 b v s2", "b2 b v s2"])
+  team.agree("a1", :undamaged)
+  for building in ["a2", "b1"] { team.agree(building, :destroyed) }
+  for building in ["a3", "b2"] { team.agree(building, :obscured) }
+  _ = rule(team.val, "a4", :obscured)
+  team
+}
+
+test "a clearer picture takes its square out of the retakes, and puts it ahead in the queue" {
+  with_server(() => {
+    team = graded_under_cloud()
+    expect range_of("a") == "1..3" and range_of("b") == "1..2"
+    expect listed("/retakes") == ["s1 1.000000 2", "s2 0.500000 1"]
+    expect listed() == ["s1 0.500000 1", "s2 0.500000 1"]
+    expect column(admin().get("/buildings"), "picture") == "first first first first first first"
+    for building in ["a1", "a2", "a3", "a4", "b1", "b2"] { expect history(building).is_empty() }
+
+    ruling = admin().get("/buildings/a4").json_at("ruling")
+    wait(1h)
+    expect record(team.cora, "p2", :clearer, ["s1"]).int_at("reopened") == 2
+    expect ["a1", "a2", "a3", "a4"].map(state) == [
+      "undamaged p2: undamaged undamaged",
+      "destroyed p2: destroyed destroyed",
+      "unseen p2:",
+      "unseen p2:",
+    ]
+    expect range_of("a") == "1..3"
+    expect listed("/retakes") == ["s2 0.500000 1"]
+    expect listed() == ["s1 1.000000 2", "s2 0.500000 1"]
+    expect admin().get("/buildings/a4").json_at("earlier")
+      == `[{"picture":"first","verdict":"obscured",`
+        + `"votes":{"obscured":0,"undamaged":0,"minor":0,"major":0,"destroyed":0},`
+        + `"ruling":`
+        + ruling
+        + "}]"
+  })
+}
+
+test "a reopened building is graded afresh, and the same picture doesn't reopen it again" {
+  with_server(() => {
+    team = graded_under_cloud()
+    expect record(team.cora, "p2", :clearer, ["s1"]).int_at("reopened") == 2
+    expect refusal(vote(team.ann, "a3", :minor)) == "409 stale_picture"
+    expect refusal(rule(team.val, "a3", :minor, "first")) == "409 stale_picture"
+    expect vote(team.ann, "a3", :minor, "p2").text_at("verdict") == "unseen"
+    expect vote(team.bob, "a3", :minor, "p2").text_at("verdict") == "minor"
+    expect range_of("a") == "1..2"
+    expect record(team.cora, "p2", :clearer, ["s1"]).int_at("reopened") == 2
+    expect state("a3") == "minor p2: minor minor"
+    expect refusal(record(team.cora, "p2", :aftershock, ["s1"])) == "409 known_picture"
+  })
+}
+
+test "an aftershock reopens what was graded from a clearer picture, which can't then come back" {
+  with_server(() => {
+    team = graded_under_cloud()
+    expect record(team.cora, "p2", :clearer, ["s1"]).int_at("reopened") == 2
+    team.agree("a3", :minor, "p2")
+    expect vote(team.cy, "a2", :minor, "p2").text_at("verdict") == "destroyed"
+    expect record(admin(), "p3", :aftershock, ["s1"]).int_at("reopened") == 3
+    expect range_of("a") == "1..4"
+    expect state("a2") == "destroyed p3: destroyed destroyed"
+    expect team.ann.get("/buildings/a2").text_at("my_vote") == "destroyed"
+    expect team.cy.get("/buildings/a2").json_at("my_vote") == "null"
+    expect history("a3") == ["minor p2: minor minor", "obscured first: obscured obscured"]
+    expect record(team.cora, "p2", :clearer, ["s1"]).int_at("reopened") == 2
+    expect state("a3") == "unseen p3:"
+
+    register(["a5 a v s1"])
+    expect state("a5") == "unseen p3:" and history("a5").is_empty()
+  })
+}
+
 // ## Pictures that overlap other requests
 
 const rivals: List<Step> = [
@@ -191,6 +274,29 @@ test "a picture and a request that overlaps it are saved or refused as if one ca
   })
 }
 
+test "a vote that overlaps an aftershock is set aside or refused" {
+  set_time_limit(5m)
+  with_server(() => {
+    team = Team()
+    register(["d1 d v s4"])
+    _ = vote(team.ann, "d1", :undamaged)
+    (voted, recorded) = simulate(
+      only: [],
+      () => tasks.all(
+        () => vote(team.bob, "d1", :undamaged),
+        () => record(team.cora, "p5", :aftershock, ["s4"]),
+      ),
+    )
+
+    expect recorded.int_at("reopened") == 1 and state("d1") == "unseen p5:"
+    if voted.status() == 200 {
+      expect history("d1") == ["undamaged first: undamaged undamaged"]
+    } else {
+      expect refusal(voted) == "409 stale_picture" and history("d1") == ["unseen first: undamaged"]
+    }
+  })
+}
+
 test "whatever fails, a picture is recorded once, for all of its squares or for none" {
   set_time_limit(5m)
   with_server(() => {
@@ -205,216 +311,5 @@ test "whatever fails, a picture is recorded once, for all of its squares or for 
 
     expect send(team, :record(:p1, of_two_squares), before.plots) == expected
     expect saved_states() == after.states()
-  })
-}
-
-// ## One relief effort, from cloud to aftershock
-
-fn Team.grade_under_cloud(self) {
-  register(["a1 a v s1", "a2 a v s1", "a3 a v s1", "a4 a v s1", "b1 b v s2", "b2 b v s2"])
-  @agree("a1", :undamaged)
-  for building in ["a2", "b1"] { @agree(building, :destroyed) }
-  for building in ["a3", "b2"] { @agree(building, :obscured) }
-  _ = rule(@val, "a4", :obscured)
-  expect range_of("a") == "1..3" and range_of("b") == "1..2"
-  expect listed("/retakes") == ["s1 1.000000 2", "s2 0.500000 1"]
-  expect listed() == ["s1 0.500000 1", "s2 0.500000 1"]
-  expect column(admin().get("/buildings"), "picture") == "first first first first first first"
-  for building in ["a1", "a2", "a3", "a4", "b1", "b2"] { expect history(building).is_empty() }
-}
-
-fn Team.clear_the_cloud(self) {
-  ruling = admin().get("/buildings/a4").json_at("ruling")
-  wait(1h)
-  expect record(@cora, "p2", :clearer, ["s1"]).int_at("reopened") == 2
-  expect ["a1", "a2", "a3", "a4"].map(state) == [
-    "undamaged p2: undamaged undamaged",
-    "destroyed p2: destroyed destroyed",
-    "unseen p2:",
-    "unseen p2:",
-  ]
-  expect range_of("a") == "1..3"
-  expect listed("/retakes") == ["s2 0.500000 1"]
-  expect listed() == ["s1 1.000000 2", "s2 0.500000 1"]
-  expect admin().get("/buildings/a4").json_at("earlier")
-    == `[{"picture":"first","verdict":"obscured",`
-      + `"votes":{"obscured":0,"undamaged":0,"minor":0,"major":0,"destroyed":0},`
-      + `"ruling":`
-      + ruling
-      + "}]"
-}
-
-fn Team.grade_afresh(self) {
-  expect refusal(vote(@ann, "a3", :minor)) == "409 stale_picture"
-  expect refusal(rule(@val, "a3", :minor, "first")) == "409 stale_picture"
-  expect vote(@ann, "a3", :minor, "p2").text_at("verdict") == "unseen"
-  expect vote(@bob, "a3", :minor, "p2").text_at("verdict") == "minor"
-  expect range_of("a") == "1..2"
-  expect record(@cora, "p2", :clearer, ["s1"]).int_at("reopened") == 2
-  expect state("a3") == "minor p2: minor minor"
-  expect refusal(record(@cora, "p2", :aftershock, ["s1"])) == "409 known_picture"
-}
-
-fn Team.meet_an_aftershock(self) {
-  expect vote(@cy, "a2", :minor, "p2").text_at("verdict") == "destroyed"
-  expect record(admin(), "p3", :aftershock, ["s1"]).int_at("reopened") == 3
-  expect range_of("a") == "1..4"
-  expect state("a2") == "destroyed p3: destroyed destroyed"
-  expect @ann.get("/buildings/a2").text_at("my_vote") == "destroyed"
-  expect @cy.get("/buildings/a2").json_at("my_vote") == "null"
-  expect history("a3") == ["minor p2: minor minor", "obscured first: obscured obscured"]
-  expect record(@cora, "p2", :clearer, ["s1"]).int_at("reopened") == 2
-  expect state("a3") == "unseen p3:"
-}
-
-fn Team.be_refused(self) {
-  expect record(@cora, "p4", :clearer, ["s2", "nowhere"]).status() == 404
-  expect record(@cora, "p4", :clearer, ["s2", "s2"]).status() == 400
-  expect record(@cora, "p4", :clearer, []).status() == 400
-  expect refusal(record(@cora, "first", :clearer, ["s2"])) == "409 known_picture"
-  for other in [@ann, @val] { expect record(other, "p4", :clearer, ["s2"]).status() == 403 }
-  expect @ann.get("/retakes").status() == 403
-  expect state("b2") == "obscured first: obscured obscured"
-}
-
-fn Team.lift_a_ruling_that_was_kept(self) {
-  register(["c1 c v s3"])
-  @agree("c1", :undamaged)
-  _ = rule(@val, "c1", :destroyed)
-  ruling = admin().get("/buildings/c1").json_at("ruling")
-  expect record(@cora, "p4", :aftershock, ["s3"]).int_at("reopened") == 0
-  expect state("c1") == "destroyed p4: ruled destroyed" and range_of("c") == "1..1"
-  expect admin().get("/buildings/c1").json_at("ruling") == ruling
-
-  expect lift(@val, "c1", "p4").text_at("verdict") == "unseen"
-  expect range_of("c") == "0..1"
-  expect history("c1") == ["destroyed first: undamaged undamaged ruled destroyed"]
-  expect admin().get("/buildings/c1").json_at("earlier.0.ruling") == ruling
-}
-
-fn Team.add_and_move(self) {
-  register(["a5 a v s1"])
-  expect state("a5") == "unseen p3:" and history("a5").is_empty()
-  scene.move(["b1 b v s1"])
-  expect state("b1") == "destroyed p3: destroyed destroyed"
-  expect refusal(vote(@cy, "b1", :minor, "first")) == "409 stale_picture"
-}
-
-fn Team.vote_during_an_aftershock(self) {
-  register(["d1 d v s4"])
-  _ = vote(@ann, "d1", :undamaged)
-  (voted, recorded) = simulate(
-    only: [],
-    () => tasks.all(
-      () => vote(@bob, "d1", :undamaged),
-      () => record(@cora, "p5", :aftershock, ["s4"]),
-    ),
-  )
-
-  expect recorded.int_at("reopened") == 1 and state("d1") == "unseen p5:"
-  if voted.status() == 200 {
-    expect history("d1") == ["undamaged first: undamaged undamaged"]
-  } else {
-    expect refusal(voted) == "409 stale_picture" and history("d1") == ["unseen first: undamaged"]
-  }
-}
-
-test "squares are reopened after cloud and after an aftershock" {
-  set_time_limit(5m)
-  with_server(() => {
-    team = Team()
-    team.grade_under_cloud()
-    team.clear_the_cloud()
-    team.grade_afresh()
-    team.meet_an_aftershock()
-    team.be_refused()
-    team.lift_a_ruling_that_was_kept()
-    team.add_and_move()
-    team.vote_during_an_aftershock()
-  })
-}
-
-// ## A relief effort with mistakes in it
-
-fn Team.move_into_a_shaken_square(self) {
-  register(["a1 a v s9", "a2 a v s1", "a3 a v s9"])
-  for building in ["a1", "a2"] { @agree(building, :undamaged) }
-  _ = vote(@ann, "a3", :minor)
-  _ = rule(@val, "a3", :destroyed)
-  expect record(@cora, "p1", :aftershock, ["s1"]).status() == 200
-
-  // The second time changes nothing.
-  for _ in 0..2 {
-    scene.move(["a1 a v s1", "a3 a v s1"])
-    expect state("a1") == "unseen p1:" and history("a1") == ["undamaged first: undamaged undamaged"]
-    expect state("a3") == "destroyed p1: ruled destroyed"
-    expect history("a3") == ["destroyed first: minor ruled destroyed"]
-    expect range_of_square("s1") == "1..3"
-    expect column(@ann.get("/buildings?not_voted_by=ann"), "code") == "a1 a2 a3"
-  }
-}
-
-fn Team.move_on_to_calmer_ground(self) {
-  expect refusal(vote(@ann, "a1", :minor)) == "409 stale_picture"
-  @agree("a1", :minor, "p1")
-  expect range_of_square("s1") == "1..2"
-  for line in ["a1 a w s1", "a1 a w s8"] {
-    scene.move([line])
-    expect state("a1") == "minor p1: minor minor" and history("a1").size == 1
-  }
-}
-
-fn Team.move_between_pictured_squares(self) {
-  register(["b1 b v s2", "b2 b v s3", "b3 b v s4"])
-  expect record(@cora, "p2", :aftershock, ["s2", "s3"]).status() == 200
-  @agree("b1", :major, "p2")
-  @agree("b3", :major, "first")
-  expect record(@cora, "p3", :clearer, ["s3", "s4"]).status() == 200
-  expect state("b3") == "major p3: major major"
-
-  scene.move(["b1 b v s3", "b3 b v s3"])
-  expect state("b1") == "major p2: major major" and state("b3") == "unseen p3:"
-  expect history("b3") == ["major p3: major major", "major first: major major"]
-  expect range_of_square("s3") == "0..2"
-}
-
-fn Team.lift_too_late(self) {
-  register(["c1 c v s5"])
-  _ = rule(@val, "c1", :minor)
-  expect record(@cora, "p4", :aftershock, ["s5"]).status() == 200
-  expect rule(join("vic", :validator), "c1", :destroyed, "p4").status() == 200
-
-  expect refusal(lift(@val, "c1")) == "409 stale_picture"
-  expect refusal(lift(@val, "c1", "first")) == "409 stale_picture"
-  expect lift(@val, "c1", "P4").status() == 400
-  expect range_of("c") == "1..1"
-  expect lift(@val, "c1", "p4").text_at("verdict") == "unseen"
-  expect range_of("c") == "0..1"
-}
-
-fn Team.misspell_a_place(self) {
-  unknown = [
-    "district=d9&verdict=destroyed",
-    "square=s99&not_voted_by=ann",
-    "square=s9",
-    "district=b&village=w",
-  ]
-  for query in unknown { expect @ann.get("/buildings?{query}").status() == 404 }
-  expect column(@ann.get("/buildings?village=w"), "code") == "a1"
-  for query in ["district=c&verdict=destroyed", "district=a&square=s3"] {
-    expect @ann.get("/buildings?{query}").json_at("items") == "[]"
-  }
-
-  expect @ann.get("/buildings?square=s99&not_voted_by=bob").status() == 403
-}
-
-test "misplaced buildings, a late lift and a misspelled place hide no damage" {
-  with_server(() => {
-    team = Team()
-    team.move_into_a_shaken_square()
-    team.move_on_to_calmer_ground()
-    team.move_between_pictured_squares()
-    team.lift_too_late()
-    team.misspell_a_place()
   })
 }
