@@ -1,7 +1,7 @@
 import keys
 import server/scenarios { anonymous }
 import server/test_db
-import ./scene { admin, join, with_server }
+import ./scene { Team, admin, join, range_of, register, with_server }
 
 with scenarios, Keys, keys.KeyChecks = scene.fake_keys()
 
@@ -33,5 +33,17 @@ test "a new token ends the last one" {
     expect admin().post("/accounts/ann/token", "").status() == 201
     expect ann.post("/accounts/ann/token", "").status() == 401
     expect admin().post("/accounts/nobody/token", "").status() == 404
+  })
+}
+
+test "an account's votes still count under a new token, and are still its own" {
+  with_server(() => {
+    team = Team()
+    register(["c1 c v s5"])
+    team.agree("c1", :destroyed)
+    renewed = scene.with_new_token("ann")
+    expect team.ann.get("/buildings/c1").status() == 401
+    expect range_of("c") == "1..1"
+    expect renewed.get("/buildings/c1").text_at("my_vote") == "destroyed"
   })
 }

@@ -91,3 +91,19 @@ test "the ranking is for validators and coordinators, and has only registered di
     }
   })
 }
+
+test "a district is no longer declared worse once the other gains an unseen building" {
+  with_server(() => {
+    team = scene.Team()
+    register(["a1 a v s1", "a2 a v s1", "b1 b v s4", "c1 c v s5", "d1 d v s6"])
+    team.agree("c1", :destroyed)
+    team.agree("d1", :minor)
+    expect compared("c") == `["d"] [] ["a","b"]`
+
+    register([])
+    expect compared("c") == `["d"] [] ["a","b"]`
+
+    register(["d2 d v s6"])
+    expect scene.range_of("d") == "0..1" and compared("c") == `[] [] ["a","b","d"]`
+  })
+}

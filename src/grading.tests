@@ -259,7 +259,7 @@ test "a ruling that's still arriving when its validator is made a coordinator is
   })
 }
 
-// ## Lifting a ruling after a picture
+// ## Lifting and withdrawing after a picture
 
 test "a lift has to name the building's picture, whether or not there's a ruling" {
   has_ruling = each(false, true)
@@ -314,5 +314,25 @@ test "lifting a ruling that an aftershock kept doesn't bring back the votes that
     expect range_of("c") == "0..1"
     expect history("c1") == ["destroyed first: undamaged undamaged ruled destroyed"]
     expect admin().get("/buildings/c1").json_at("earlier.0.ruling") == ruling
+  })
+}
+
+test "votes that pictures have kept count again after a lift, and a withdrawal is never stale" {
+  with_server(() => {
+    team = Team()
+    register(["b1 b v s4"])
+    team.agree("b1", :destroyed)
+    _ = rule(team.val, "b1", :minor)
+    expect record(team.cora, "p3", :clearer, ["s4"]).int_at("reopened") == 0
+    expect range_of("b") == "0..0"
+    expect lift(team.val, "b1", "p3").text_at("verdict") == "destroyed"
+    expect range_of("b") == "1..1"
+
+    expect record(team.cora, "p4", :aftershock, ["s4"]).int_at("reopened") == 0
+    withdrawn = team.ann.delete("/buildings/b1/vote?picture=first")
+    expect withdrawn.status() == 200 and withdrawn.text_at("verdict") == "unseen"
+    expect range_of("b") == "0..1"
+    expect history("b1")
+      == ["destroyed p3: destroyed destroyed", "minor first: destroyed destroyed ruled minor"]
   })
 }

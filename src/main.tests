@@ -1,7 +1,8 @@
-// Compares the whole server with the slow model in model.tests.
+// Compares the whole server with the slow model in model.tests, and checks how it starts.
 import keys
 import random
-import server/scenarios
+import server/scenarios { becomes_true, checkpoint, start }
+import server/test_db
 import ./driver { line, send }
 import ./expected {
   expect_same_evidence, expect_same_queues, expect_same_reports, expect_same_work, work_of,
@@ -64,4 +65,26 @@ test "the server agrees with a plain model" (seed: u32, steps: Steps) {
     expect_same_work(voters[Int(Voter.bob)], :bob, world.plots)
     for at, plot in world.plots { expect_same_evidence(voters, code_at(at), plot) }
   })
+}
+
+fn expect_refusal_to_start() {
+  test_db.run(main, database.Migrations.steps, autostart: false, () => {
+    since = checkpoint()
+    start([])
+    expect becomes_true(1m, () => since.exit_codes() == [2])
+    expect since.was_logged("ADMIN_TOKEN")
+  })
+}
+
+test "the server doesn't start without an admin's token"
+    with Keys, keys.KeyChecks = keys.FakeKeys.with_keys([("DATABASE_URL", "".bytes)]) {
+  expect_refusal_to_start()
+}
+
+test "the server doesn't start with an admin's token of 15 bytes"
+    with Keys, keys.KeyChecks = keys.FakeKeys.with_keys([
+      ("DATABASE_URL", "".bytes),
+      ("ADMIN_TOKEN", "fifteen-bytes-x".bytes),
+    ]) {
+  expect_refusal_to_start()
 }

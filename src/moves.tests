@@ -72,6 +72,28 @@ test "a destroyed building that's moved into a shaken square keeps its votes, un
   })
 }
 
+test "a building that enters a shaken square takes its picture, even an older one, each time" {
+  with_server(() => {
+    team = Team()
+    register(["a1 a v s1", "a2 a v s2"])
+    expect record(team.cora, "p1", :aftershock, ["s1"]).status() == 200
+    expect record(team.cora, "p2", :clearer, ["s2"]).status() == 200
+    team.agree("a2", :minor, "p2")
+    scene.move(["a2 a v s1"])
+    expect state("a2") == "unseen p1:"
+    expect history("a2") == ["minor p2: minor minor", "unseen first:"]
+    expect refusal(vote(team.ann, "a2", :minor, "p2")) == "409 stale_picture"
+
+    team.agree("a2", :major, "p1")
+    scene.move(["a2 a v s3"])
+    expect state("a2") == "major p1: major major"
+    scene.move(["a2 a v s1"])
+    expect state("a2") == "unseen p1:"
+    expect history("a2") == ["major p1: major major", "minor p2: minor minor", "unseen first:"]
+    expect scene.range_of("a") == "0..2"
+  })
+}
+
 // ## Any moves, against the model
 
 // In each round, two houses may be graded, then a picture is taken, and then one batch moves both.

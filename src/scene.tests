@@ -30,10 +30,14 @@ pub fn set_role(name: Str, role: Role) {
   expect admin().put("/accounts/{name}", json.object().put("role", role).finish()).status() == 200
 }
 
+pub fn with_new_token(name: Str) -> TestClient {
+  with_token(name, admin().post("/accounts/{name}/token", "").text_at("token"))
+}
+
 // Adds an account, and returns a client who is signed in to it.
 pub fn join(name: Str, role: Role) -> TestClient {
   set_role(name, role)
-  with_token(name, admin().post("/accounts/{name}/token", "").text_at("token"))
+  with_new_token(name)
 }
 
 // Returns a building's JSON, from a line such as "b1 gorkha barpak s1", which has its code, its
