@@ -11,5 +11,8 @@ limits src/main.stet
   only src/pictures may use src/access.buildings_to_reopen, src/access.set_aside
   nobody may use db.unchecked
 
+  // A write passes its gates as it's given leave, so no handler can take them out of order.
+  only src/access may use src/gates.stet
+
   // The only text from a caller that an error may repeat is a building's code.
   only src/registration may use error.any_text

@@ -1,5 +1,6 @@
 // Who is calling, and which rows they may reach. A statement takes each table from one of these
-// functions, so a handler can't write what its caller may not.
+// functions, so a handler can't write what its caller may not. This is also where a write passes
+// its gates, which gates.stet explains.
 
 import error
 import json { Json }
@@ -78,11 +79,7 @@ pub data OnBuilding { code: Text }
 
 // Any wait for a picture comes before the account is locked, or its other writes would wait too.
 fn writer(take caller: SignedIn<Identity>, on: OnBuilding, edit tx: Tx) -> Writer {
-  if not gates.hold_off_pictures(edit tx) {
-    gates.pass(edit tx, gates.account(caller.id.name))
-    if square_of(edit tx, on.code) is some(square) { gates.pass(edit tx, gates.square(square)) }
-  }
-
+  gates.before_grading(edit tx, caller.id.name, same => square_of(edit same, on.code))
   role = lock_role(caller, edit tx)
   Writer { caller, role }
 }
@@ -124,21 +121,38 @@ pub Validator is verbs.Caller<Identity> {
   }
 }
 
-// A coordinator or the admin, with their account locked as a Writer's is.
-pub check Coordinator {}
+// The admin, in a batch that no picture can overlap.
+pub check Registrar {}
+
+pub fn registrar(_: Admin, edit tx: Tx) -> Registrar {
+  gates.before_batch(edit tx)
+  Registrar {}
+}
+
+// A coordinator or the admin who's recording a picture, with their account locked as a Writer's is.
+pub check Coordinator { picture: gates.SolePicture }
 
 // This can't be an `admit`. On a route that takes a large body, the library also runs that ahead of
-// the body, in a transaction that can't lock. Call gates.begin_picture first.
+// the body, in a transaction that can't lock.
 pub fn coordinator(by: SignedInCoordinator, edit tx: Tx) -> Coordinator {
-  gates.close(edit tx, [gates.account(by.caller.id.name)])
+  picture = gates.before_picture(edit tx, by.caller.id.name)
   if lock_role(by.caller, edit tx) is some(role) and role != :coordinator {
     fail error.forbidden("only a coordinator or the admin can record a picture")
   }
 
-  Coordinator {}
+  Coordinator { picture }
 }
 
-pub fn admin_as_coordinator(_: Admin) -> Coordinator { Coordinator {} }
+// Whoever may set aside a building's votes and ruling, which is for a picture of its square or for
+// a move into a shaken one.
+pub check Reopener {}
+
+pub fn reopener_for_picture(by: Coordinator, edit tx: Tx, squares: [Code]) -> Reopener {
+  by.picture.close_squares(edit tx, squares)
+  Reopener {}
+}
+
+pub fn reopener_for_move(_: Registrar) -> Reopener { Reopener {} }
 
 // ## Tables
 
@@ -151,7 +165,7 @@ Accounts is tables.OfMember {
 
 // Waits for any picture that this account has sent.
 pub fn account(admin: Admin, edit tx: Tx, name: Code) -> sql.Writable<Accounts, sql.Everyone> {
-  gates.pass(edit tx, gates.account(name))
+  gates.before_account_change(edit tx, name)
   Accounts.whole().for_staff(admin).where("name = {name}")
 }
 
@@ -169,12 +183,14 @@ pub fn one_building(code: Str) -> sql.Rows<Buildings> {
   Buildings.rows().where("code = {code}").read_only()
 }
 
-pub fn buildings_to_register(_: Admin) -> sql.Writable<Buildings, sql.Everyone> { Buildings.rows() }
+pub fn buildings_to_register(_: Registrar) -> sql.Writable<Buildings, sql.Everyone> {
+  Buildings.rows()
+}
 
 // For saving verdicts. package.stet lets only grading.stet call this.
 pub fn buildings_to_judge() -> sql.Writable<Buildings, sql.Everyone> { Buildings.rows() }
 
-pub fn buildings_to_reopen(_: Coordinator) -> sql.Writable<Buildings, sql.Everyone> {
+pub fn buildings_to_reopen(_: Reopener) -> sql.Writable<Buildings, sql.Everyone> {
   Buildings.rows()
 }
 
@@ -219,7 +235,7 @@ pub fn rulings_to_give(_: Validator) -> sql.Writable<Rulings, sql.Everyone> { Ru
 
 // Ends the votes and rulings on these buildings that have one of the answers. It's the only way to
 // end someone else's vote, so it hands out no rows. package.stet lets only pictures.stet call it.
-pub fn set_aside(_: Coordinator, edit tx: Tx, reached: sql.Rows<Buildings>, answers: [Answer]) {
+pub fn set_aside(_: Reopener, edit tx: Tx, reached: sql.Rows<Buildings>, answers: [Answer]) {
   tx.execute("""
     delete from {Votes.whole().shared()}
     where answer = any({answers}::text[]) and building in (select code from {reached})
@@ -275,4 +291,4 @@ pub fn earlier(building: Str) -> sql.Rows<Earlier> {
   Earlier.rows().where("building = {building}").read_only()
 }
 
-pub fn earlier_to_add(_: Coordinator) -> sql.Writable<Earlier, sql.Everyone> { Earlier.rows() }
+pub fn earlier_to_add(_: Reopener) -> sql.Writable<Earlier, sql.Everyone> { Earlier.rows() }

@@ -6,10 +6,9 @@ import server/db { Tx }
 import server/http
 import server/row
 import server/verbs { Verbs }
-import ./access { Admin, Coordinator, SignedInCoordinator }
+import ./access { Coordinator, Registrar, Reopener, SignedInCoordinator }
 import ./buildings { first_picture }
 import ./code { Code }
-import ./gates
 import ./reopening { Reason, reopens, sets_aside }
 import ./verdict { Answer, Verdict }
 
@@ -34,7 +33,6 @@ fn record_picture(caller: SignedInCoordinator, edit tx: Tx, sent: Picture) -> Ou
   }
 
   picture = Picture { code: sent.code, reason: sent.reason, squares: sent.squares.sorted() }
-  gates.begin_picture(edit tx)
   by = access.coordinator(caller, edit tx)
   known = tx.find<Recorded>(access.pictures_to_record(by), picture.code)
   if known is some(recorded) and recorded.picture == picture { return recorded.outcome }
@@ -42,11 +40,11 @@ fn record_picture(caller: SignedInCoordinator, edit tx: Tx, sent: Picture) -> Ou
     fail error.conflict("another picture has that code", code: "known_picture")
   }
 
-  gates.close(edit tx, picture.squares.map(square => gates.square(square)))
-  rows = access.buildings_to_reopen(by).where("square = any({picture.squares})")
+  reopener = access.reopener_for_picture(by, edit tx, picture.squares)
+  rows = access.buildings_to_reopen(reopener).where("square = any({picture.squares})")
   outcome = lock_and_count(edit tx, rows, picture)
   save(by, edit tx, Recorded { picture, outcome })
-  take_latest_picture(by, edit tx, rows, picture.reason)
+  take_latest_picture(reopener, edit tx, rows, picture.reason)
   outcome
 }
 
@@ -86,15 +84,15 @@ fn save(by: Coordinator, edit tx: Tx, recorded: Recorded) {
 }
 
 // Does what an aftershock does to buildings that have just been moved into one, and are locked.
-pub fn shake(admin: Admin, edit tx: Tx, codes: [Code]) {
-  by = access.admin_as_coordinator(admin)
-  rows = access.buildings_to_reopen(by).where("code = any({codes})")
-  take_latest_picture(by, edit tx, rows, :aftershock)
+pub fn shake(by: Registrar, edit tx: Tx, codes: [Code]) {
+  reopener = access.reopener_for_move(by)
+  rows = access.buildings_to_reopen(reopener).where("code = any({codes})")
+  take_latest_picture(reopener, edit tx, rows, :aftershock)
 }
 
 // Gives each building its square's latest picture, and sets aside what `reason` calls for. A square
 // may have any number of buildings, so they're changed in SQL, and never read.
-fn take_latest_picture(by: Coordinator, edit tx: Tx, rows: Buildings, reason: Reason) {
+fn take_latest_picture(by: Reopener, edit tx: Tx, rows: Buildings, reason: Reason) {
   // The votes are sorted, since the order that they're found in can follow the voters' names.
   tx.execute("""
     insert into {access.earlier_to_add(by)}

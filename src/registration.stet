@@ -6,10 +6,9 @@ import server/db { Tx }
 import server/http
 import server/row
 import server/verbs { Verbs }
-import ./access { Admin }
+import ./access { Admin, Registrar }
 import ./buildings { Latitude, Longitude, first_picture }
 import ./code { Code }
-import ./gates
 import ./pictures
 
 pub fn add_routes(edit router: http.Router<access.Identity>) {
@@ -41,19 +40,19 @@ fn register_batch(admin: Admin, edit tx: Tx, batch: Batch) -> Registered {
     }
   }
 
-  gates.pass(edit tx, gates.register())
-  if batch.move { add_or_move(admin, edit tx, sites) } else { add_new(admin, edit tx, sites) }
+  by = access.registrar(admin, edit tx)
+  if batch.move { add_or_move(by, edit tx, sites) } else { add_new(by, edit tx, sites) }
   Registered { registered: sites.size }
 }
 
 // Fails if a known code is sent with another location. The insert comes first because it waits for
 // any batch that's adding the same code, whose building a look beforehand would miss.
-fn add_new(admin: Admin, edit tx: Tx, sites: [Site]) {
-  if insert(admin, edit tx, sites, :leave) == sites.size { return }
+fn add_new(by: Registrar, edit tx: Tx, sites: [Site]) {
+  if insert(by, edit tx, sites, :leave) == sites.size { return }
 
   // The `any` keeps Postgres from walking through all of the buildings in order.
   elsewhere = tx.one<Code>("""
-    select code from {access.buildings_to_register(admin)} join {as_new(sites)} sent using (code)
+    select code from {access.buildings_to_register(by)} join {as_new(sites)} sent using (code)
     where building.code = any({sites.map(site => site.code)})
       and (building.district, building.village, building.square, building.latitude, building.longitude)
         <> (sent.district, sent.village, sent.square, sent.latitude, sent.longitude)
@@ -71,21 +70,21 @@ fn add_new(admin: Admin, edit tx: Tx, sites: [Site]) {
 
 // A building that's moved keeps its verdict and its picture, unless it enters an aftershock. That
 // depends on the square that it leaves, so squares change last, once every building is locked.
-fn add_or_move(admin: Admin, edit tx: Tx, sites: [Site]) {
-  changing_square = sites.size - insert(admin, edit tx, sites, :lock_and_move_within_square)
+fn add_or_move(by: Registrar, edit tx: Tx, sites: [Site]) {
+  changing_square = sites.size - insert(by, edit tx, sites, :lock_and_move_within_square)
   if changing_square == 0 { return }
 
-  shaken = entering_an_aftershock(admin, edit tx, sites)
-  _ = insert(admin, edit tx, sites, :move_to_another_square)
-  if not shaken.is_empty() { pictures.shake(admin, edit tx, shaken) }
+  shaken = entering_an_aftershock(by, edit tx, sites)
+  _ = insert(by, edit tx, sites, :move_to_another_square)
+  if not shaken.is_empty() { pictures.shake(by, edit tx, shaken) }
 }
 
 // Returns those for which an aftershock has named the square that's sent, and not the one that's
 // saved.
-fn entering_an_aftershock(admin: Admin, edit tx: Tx, sites: [Site]) -> List<Code> {
+fn entering_an_aftershock(by: Registrar, edit tx: Tx, sites: [Site]) -> List<Code> {
   row.required(tx.one<List<Code>>("""
     select array(
-      select code from {access.buildings_to_register(admin)} join {as_new(sites)} sent using (code)
+      select code from {access.buildings_to_register(by)} join {as_new(sites)} sent using (code)
       where building.code = any({sites.map(site => site.code)}) and exists (
         select picture from {access.aftershocks()} entered where entered.square = sent.square
         except select picture from {access.aftershocks()} felt where felt.square = building.square))
@@ -121,9 +120,9 @@ const sent_within_square: Sql = """
   """
 
 // Adds the buildings that are new. Returns how many it has added or moved.
-fn insert(admin: Admin, edit tx: Tx, sites: [Site], if_known: IfKnown) -> Int {
+fn insert(by: Registrar, edit tx: Tx, sites: [Site], if_known: IfKnown) -> Int {
   tx.execute_and_count("""
-    insert into {access.buildings_to_register(admin)}
+    insert into {access.buildings_to_register(by)}
       (code, district, village, square, latitude, longitude, picture)
     select * from {as_new(sites)} sent
     on conflict (code) {if_known.clause()}
