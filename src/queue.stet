@@ -28,7 +28,7 @@ data Entry is Json {
   districts: List<Text>,  // those that the uncertain buildings are in
 }
 
-// The queue is in the order of these.
+// A list is in the order of these.
 fn Entry.key(self) -> (Impact, Int, Str) { (-@impact, -@uncertain, @square) }
 
 // The districts' ranges, laid out as impact.of_square takes them.
@@ -51,46 +51,46 @@ fn Contest.new(all: [Place]) -> Contest {
   Contest { districts: copy all, ranges: all.map(district => district.tally.range()), positions }
 }
 
-fn Contest.impact_of(self, open: [Part]) -> Impact {
-  proved require every part in open { part.is_open() }
+fn Contest.impact_of(self, parts: [Part]) -> Impact {
+  proved require every part in parts { part.has_uncertain() }
   claim result.units >= 0
   claim if has_distinct_codes(@districts) {
-    (result.units > 0) == any part in open { is_contested(part.district, @districts) }
+    (result.units > 0) == any part in parts { is_contested(part.district, @districts) }
   }
 
-  claim if has_distinct_codes(@districts) { result.units == exact_impact(open, @districts) }
+  claim if has_distinct_codes(@districts) { result.units == exact_impact(parts, @districts) }
 
-  var uncertain = List.filled(@ranges.size, Size(0))
-  for done, part in open {
-    invariant uncertain.size == @ranges.size
-    invariant every at in 0..uncertain.size {
-      (uncertain[at] > 0)
-        == any earlier in open[..done] { @positions.get(earlier.district) == some(at) }
+  var held = List.filled(@ranges.size, Size(0))
+  for done, part in parts {
+    invariant held.size == @ranges.size
+    invariant every at in 0..held.size {
+      (held[at] > 0)
+        == any earlier in parts[..done] { @positions.get(earlier.district) == some(at) }
     }
 
     invariant if has_distinct_codes(@districts) {
-      every at in 0..uncertain.size { uncertain[at] == held_in(@districts[at].code, open[..done]) }
+      every at in 0..held.size { held[at] == held_in(@districts[at].code, parts[..done]) }
     }
 
-    invariant every earlier in open[..done] { @positions.has(earlier.district) }
+    invariant every earlier in parts[..done] { @positions.has(earlier.district) }
 
     at = @positions.get(part.district) else panic("the districts and the squares are read together")
-    uncertain[at] += part.tally.uncertain()
+    held[at] += part.tally.uncertain()
   }
 
   prove if has_distinct_codes(@districts) {
-    uncertain == @districts.map(district => held_in(district.code, open))
+    held == @districts.map(district => held_in(district.code, parts))
   }
 
-  impact.of_square(uncertain, @ranges)
+  impact.of_square(held, @ranges)
 }
 
 // Returns none if no part has an uncertain building.
 fn Contest.entry_for(self, square: [Part]) -> Entry? {
-  claim (result is not none) == any part in square { part.is_open() }
+  claim (result is not none) == any part in square { part.has_uncertain() }
   claim if result is some(entry) {
     entry.impact.units >= 0
-      and any part in square { part.is_open() and part.square == entry.square }
+      and any part in square { part.has_uncertain() and part.square == entry.square }
   }
 
   claim if result is some(entry) and has_distinct_codes(@districts) {
@@ -101,13 +101,13 @@ fn Contest.entry_for(self, square: [Part]) -> Entry? {
     describes(entry, square, @districts)
   }
 
-  open = square.filter(part => part.tally.uncertain() > 0)
-  first = try open.first()
+  uncertain_parts = square.filter(part => part.tally.uncertain() > 0)
+  first = try uncertain_parts.first()
   Entry {
     square: first.square,
-    impact: @impact_of(open),
-    uncertain: open.sum(part => part.tally.uncertain()),
-    districts: open.map(part => part.district),
+    impact: @impact_of(uncertain_parts),
+    uncertain: uncertain_parts.sum(part => part.tally.uncertain()),
+    districts: uncertain_parts.map(part => part.district),
   }
 }
 
@@ -141,20 +141,20 @@ fn Shortlist.add(edit self, square: [Part]) {
 
 // Takes the parts one at a time, with those of each square next to each other. It holds one square
 // and the shortlist, however large the map is.
-type Survey { shortlist: Shortlist, square: List<Part> }
+type Sweep { shortlist: Shortlist, square: List<Part> }
   claim is_next_square(@square, @shortlist.parts)
   claim if @square.is_empty() { @shortlist.parts.is_empty() }
 
-spec fn Survey.parts(self) -> [Part] { @shortlist.parts + @square }
+spec fn Sweep.parts(self) -> [Part] { @shortlist.parts + @square }
 
-fn Survey.new(all: [Place], limit: Limit) -> Survey {
+fn Sweep.new(all: [Place], limit: Limit) -> Sweep {
   claim result.parts().is_empty()
   claim result.shortlist.limit == limit and result.shortlist.contest.districts == all
 
-  Survey { shortlist: Shortlist { contest: Contest(all), limit }, square: [] }
+  Sweep { shortlist: Shortlist { contest: Contest(all), limit }, square: [] }
 }
 
-fn Survey.add(edit self, take part: Part) {
+fn Sweep.add(edit self, take part: Part) {
   claim @parts() == (old self).parts() + [part]
   claim @shortlist.limit == old @shortlist.limit
   claim @shortlist.contest.districts == old @shortlist.contest.districts
@@ -167,7 +167,7 @@ fn Survey.add(edit self, take part: Part) {
   @square.push(part)
 }
 
-fn Survey.finish(take self) -> Queue {
+fn Sweep.finish(take self) -> PressingSquares {
   spec parts = (old self).parts()
   spec all = (old @shortlist).contest.districts
   spec limit = (old @shortlist).limit
@@ -179,9 +179,9 @@ fn Survey.finish(take self) -> Queue {
 
   // A square that's left out has no more impact than any that's shown.
   claim every part in parts {
-    if has_distinct_codes(all) and is_by_square(parts) and part.is_open() {
+    if has_distinct_codes(all) and is_by_square(parts) and part.has_uncertain() {
       result.items.any(entry => entry.square == part.square) or every shown in result.items {
-        shown.impact.units >= exact_impact(open_of(parts_of(part.square, parts)), all)
+        shown.impact.units >= exact_impact(with_uncertain(parts_of(part.square, parts)), all)
       }
     }
   }
@@ -198,33 +198,33 @@ fn Survey.finish(take self) -> Queue {
     }
   }
 
-  // A square with an uncertain building is only left out of a full queue, and no other is in it.
+  // A square with an uncertain building is only left out of a full list, and no other is in it.
   claim every part in parts {
-    if has_distinct_codes(all) and part.is_open() and result.items.size < limit {
+    if has_distinct_codes(all) and part.has_uncertain() and result.items.size < limit {
       any entry in result.items { entry.square == part.square }
     }
   }
 
   claim every entry in result.items {
     if has_distinct_codes(all) {
-      any part in parts { part.square == entry.square and part.is_open() }
+      any part in parts { part.square == entry.square and part.has_uncertain() }
     }
   }
 
   var shortlist = take @shortlist
   shortlist.add(@square)
-  Queue { items: shortlist.items }
+  PressingSquares { items: shortlist.items }
 }
 
 type Limit = Int where 1 <= it <= 500
 data Wanted is http.Query { limit: Limit = 50 }
-data Queue is Json { items: List<Entry> }
+data PressingSquares is Json { items: List<Entry> }
 
 // A Part, or a whole district if it has no square.
 data Total is Row { square: Text?, district: Text, tally: Tally }
 
 // There's no second page, since the order changes with each verdict.
-fn show_queue(_: Analyst, wanted: Wanted) -> Queue {
+fn show_queue(_: Analyst, wanted: Wanted) -> PressingSquares {
   // Validators can do no more for a building that's ruled obscured.
   counted: sql.Where<access.Buildings> = """
     not exists (
@@ -234,13 +234,13 @@ fn show_queue(_: Analyst, wanted: Wanted) -> Queue {
   in_turn(:queue, () => load(counted, wanted.limit))
 }
 
-fn show_retakes(_: Analyst, wanted: Wanted) -> Queue {
+fn show_retakes(_: Analyst, wanted: Wanted) -> PressingSquares {
   in_turn(:queue, () => load("verdict = 'obscured'", wanted.limit))
 }
 
 // A square only has the buildings that are `counted`, while a district's range has all of its own.
-fn load(counted: sql.Where<access.Buildings>, limit: Limit) -> Queue {
-  // It's one statement, so that the districts, which come first, are from the same moment.
+fn load(counted: sql.Where<access.Buildings>, limit: Limit) -> PressingSquares {
+  // It's one statement, so that the districts and the squares are from the same moment.
   totals: sql.Statement<Total> = """
     select null as square, district, {tally_columns} from {access.buildings()} group by district
     union all
@@ -249,24 +249,32 @@ fn load(counted: sql.Where<access.Buildings>, limit: Limit) -> Queue {
     order by square nulls first, district
     """
 
-  var all = List<Place>(), survey: Survey? = none
-  db.each_batch(
-    totals,
-    rows => for row in take rows {
-      Total { square, district, tally } = take row
-      if square is some(code) {
-        if survey is none { survey = Survey(all, limit) }
-        if edit survey is some(begun) { begun.add(Part { square: code, district, tally }) }
-      } else {
-        all.push(Place { code: district, tally })
-      }
-    },
-  )
-
-  if take survey is some(done) { done.finish() } else { Queue { items: [] } }
+  var reading = Reading.districts([])
+  db.each_batch(totals, rows => for row in take rows { reading.add(row, limit) })
+  match take reading {
+    :districts(_) => PressingSquares { items: [] }
+    :squares(sweep) => sweep.finish()
+  }
 }
 
-// ## What the queue says, in terms of the totals that were read
+// All of the districts are read first, since a square is scored against every one of their ranges.
+type Reading = districts(List<Place>) | squares(Sweep)
+
+fn Reading.add(edit self, take row: Total, limit: Limit) {
+  Total { square, district, tally } = take row
+  if square is not none and self is :districts(all) { self = :squares(Sweep(all, limit)) }
+
+  match edit self {
+    :districts(all) => all.push(Place { code: district, tally })
+    :squares(sweep) => sweep.add(Part {
+      square: square else panic("SQL sorts the districts first"),
+      district,
+      tally,
+    })
+  }
+}
+
+// ## What a list says, in terms of the totals that were read
 
 // This is true of what `load` reads, which SQL has sorted.
 spec fn is_by_square(parts: [Part]) -> Bool {
@@ -279,14 +287,14 @@ spec fn parts_of(square: Text, parts: [Part]) -> [Part] {
   parts.filter(part => part.square == square)
 }
 
-spec fn Part.unsettled(self) -> Int { @tally.unseen + @tally.obscured + @tally.disputed }
+spec fn Part.uncertain(self) -> Int { @tally.unseen + @tally.obscured + @tally.disputed }
 
-spec fn Part.is_open(self) -> Bool { @unsettled() > 0 }
+spec fn Part.has_uncertain(self) -> Bool { @uncertain() > 0 }
 
-spec fn open_of(parts: [Part]) -> [Part] { parts.filter(part => part.is_open()) }
+spec fn with_uncertain(parts: [Part]) -> [Part] { parts.filter(part => part.has_uncertain()) }
 
 spec fn held_in(district: Text, square: [Part]) -> Int {
-  square.sum(part => if part.district == district { part.unsettled() } else { 0 })
+  square.sum(part => if part.district == district { part.uncertain() } else { 0 })
 }
 
 spec fn ranges_of(all: [Place]) -> [Range] { all.map(district => district.tally.range()) }
@@ -300,10 +308,10 @@ spec fn exact_impact(square: [Part], all: [Place]) -> Int {
 }
 
 spec fn describes(entry: Entry, square: [Part], all: [Place]) -> Bool {
-  open = open_of(square)
-  entry.impact.units == exact_impact(open, all)
-    and entry.uncertain == open.sum(part => part.unsettled())
-    and entry.districts == open.map(part => part.district)
+  uncertain_parts = with_uncertain(square)
+  entry.impact.units == exact_impact(uncertain_parts, all)
+    and entry.uncertain == uncertain_parts.sum(part => part.uncertain())
+    and entry.districts == uncertain_parts.map(part => part.district)
 }
 
 spec fn is_contested(district: Text, all: [Place]) -> Bool {
@@ -312,7 +320,9 @@ spec fn is_contested(district: Text, all: [Place]) -> Bool {
   }
 }
 
-spec fn Part.matters(self, all: [Place]) -> Bool { @is_open() and is_contested(@district, all) }
+spec fn Part.matters(self, all: [Place]) -> Bool {
+  @has_uncertain() and is_contested(@district, all)
+}
 
 spec fn can_affect(square: Text, parts: [Part], all: [Place]) -> Bool {
   any part in parts { part.square == square and part.matters(all) }
@@ -322,12 +332,12 @@ spec fn can_affect(square: Text, parts: [Part], all: [Place]) -> Bool {
 spec fn is_backed(entry: Entry, parts: [Part], all: [Place]) -> Bool {
   entry.impact.units >= 0
     and (entry.impact.units == 0 or can_affect(entry.square, parts, all))
-    and any part in parts { part.square == entry.square and part.is_open() }
+    and any part in parts { part.square == entry.square and part.has_uncertain() }
 }
 
 // A part with an uncertain building has an entry, and one that matters has an impact.
 spec fn is_covered(part: Part, entries: [Entry], all: [Place]) -> Bool {
-  not part.is_open() or any entry in entries {
+  not part.has_uncertain() or any entry in entries {
     entry.square == part.square and (entry.impact.units > 0 or not part.matters(all))
   }
 }

@@ -9,10 +9,10 @@ proof fn one_more_square(
   found: Entry?,
 ) {
   require are_entries_for(entries, parts, all), is_next_square(square, parts)
-  require (found is not none) == any part in square { part.is_open() }
+  require (found is not none) == any part in square { part.has_uncertain() }
   require if found is some(entry) and has_distinct_codes(all) {
     entry.impact.units >= 0
-      and (any part in square { part.is_open() and part.square == entry.square })
+      and (any part in square { part.has_uncertain() and part.square == entry.square })
       and (entry.impact.units > 0) == (any part in square { part.matters(all) })
       and describes(entry, square, all)
   }
