@@ -1,4 +1,34 @@
-// The tables, and the rules that the database keeps whichever route writes to them.
+// The tables, and the rules that the database keeps whichever route writes to them. This comment
+// says what holds today, so change it with each new step. The steps are the history of how a
+// database gets there.
+//
+// Each table's key comes before the semicolon, and a column with a `?` may be null.
+//
+//     account         name; role, token_hash?
+//     building        code; district, village, square, latitude, longitude, verdict, picture
+//     vote            building, volunteer; answer
+//     ruling          building; answer, validator, ruled_at
+//     picture         code; reason, squares, reopened
+//     latest_picture  square; picture
+//     aftershock      square, picture;
+//     earlier         building, number; picture, verdict, votes, answer?, validator?, ruled_at?
+//
+// `vote` and `ruling` have only those that haven't been set aside. `earlier` has how a building
+// stood as each of its pictures was replaced. Buildings are also indexed by square, and by district
+// and village. Their codes and places sort by bytes.
+//
+// The database checks these on every write:
+// - A building's verdict follows from its votes and ruling, as in verdict.reach. The function
+//   `check_verdict` checks that at the commit, and refuses to let `vote` or `ruling` be truncated.
+// - A building whose picture changes keeps its verdict, or else becomes unseen and wasn't
+//   destroyed.
+// - A row of `earlier` is never changed or deleted, and has all of a ruling or none of it.
+// - No two accounts have one token, and no recorded picture has the code `first`.
+// - Outside `earlier`, each role, answer, verdict and reason is one of the known ones.
+// - A vote or a ruling has a building and an account that exist, a row of `earlier` has a building,
+//   and a row of `latest_picture` or `aftershock` has a recorded picture.
+//
+// The two rules named `verdict_follows_…` and the pause in grading are gone. Later steps drop them.
 import server/db
 import server/db_rules
 

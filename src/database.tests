@@ -84,30 +84,22 @@ test "the database refuses a picture that would narrow a range, or change its lo
   })
 }
 
-// ## A database from when one vote was enough
+// ## Upgrades
 
-const old_steps = 6
+// The database as an older build left it, which had run the first `steps` of today's.
+data OldDatabase { steps: Int, rows: Sql }
 
-// It's one statement, since the verdicts have to be committed with their evidence.
-const old_rows: Sql = """
-  with accounts as (
-    insert into account values ('ann', 'volunteer'), ('bob', 'volunteer'), ('val', 'validator')),
-  buildings as (
-    insert into building values
-      ('p', 'd', 'v', 's', 0, 0, 'undamaged'), ('q', 'd', 'v', 's', 0, 0, 'obscured'),
-      ('r', 'd', 'v', 's', 0, 0, 'destroyed'), ('s', 'd', 'v', 's', 0, 0, 'destroyed'),
-      ('t', 'other', 'v', 's', 0, 0, 'disputed'), ('u', 'other', 'v', 's', 0, 0, 'unseen')),
-  votes as (
-    insert into vote values
-      ('p', 'ann', 'undamaged'), ('q', 'ann', 'obscured'), ('r', 'ann', 'destroyed'),
-      ('r', 'bob', 'destroyed'), ('s', 'ann', 'minor'), ('t', 'ann', 'minor'), ('t', 'bob', 'major'))
-  insert into ruling values ('s', 'destroyed', 'val', now())
-  """
+// Counts the steps before the first one that has this text. The library doesn't show their names.
+fn steps_before(text: Str) -> Int {
+  Migrations.steps.find_where(step => step.statement().with_placeholders().contains(text))
+    else panic("no step has that text")
+}
 
-// The old rows are saved, and then the upgrade gets as far as `steps_run`.
-fn with_old_database(steps_run: Int = old_steps, scene: fn()) {
+// The server hasn't started, though an upgrade may have got as far as `steps_run`.
+fn with_old_database(saved: OldDatabase, steps_run: Int? = none, scene: fn()) {
   all = Migrations.steps
-  steps = all[..old_steps] + [db.step("old_rows", old_rows)] + all[old_steps..steps_run]
+  since = all[saved.steps..(steps_run else saved.steps)]
+  steps = all[..saved.steps] + [db.step("old_rows", saved.rows)] + since
   test_db.run(main.main, steps, autostart: false, scene)
 }
 
@@ -116,12 +108,35 @@ fn upgrade() {
   expect becomes_true(1m, () => admin().get("/healthz").end is :status(200))
 }
 
+// ### From when one vote was enough
+
+// The rows are one statement, since the verdicts have to be committed with their evidence.
+fn graded_by_one_vote() -> OldDatabase {
+  OldDatabase {
+    steps: steps_before("create function grading_is_paused"),
+    rows: """
+      with accounts as (
+        insert into account values ('ann', 'volunteer'), ('bob', 'volunteer'), ('val', 'validator')),
+      buildings as (
+        insert into building values
+          ('p', 'd', 'v', 's', 0, 0, 'undamaged'), ('q', 'd', 'v', 's', 0, 0, 'obscured'),
+          ('r', 'd', 'v', 's', 0, 0, 'destroyed'), ('s', 'd', 'v', 's', 0, 0, 'destroyed'),
+          ('t', 'other', 'v', 's', 0, 0, 'disputed'), ('u', 'other', 'v', 's', 0, 0, 'unseen')),
+      votes as (
+        insert into vote values
+          ('p', 'ann', 'undamaged'), ('q', 'ann', 'obscured'), ('r', 'ann', 'destroyed'),
+          ('r', 'bob', 'destroyed'), ('s', 'ann', 'minor'), ('t', 'ann', 'minor'), ('t', 'bob', 'major'))
+      insert into ruling values ('s', 'destroyed', 'val', now())
+      """,
+  }
+}
+
 fn evidence() -> List<List<Text?>> {
   test_db.rows("select vote::text from vote union all select ruling::text from ruling order by 1")
 }
 
 test "a building that was saved with one vote is unseen once the server starts, and keeps it" {
-  with_old_database(() => {
+  with_old_database(graded_by_one_vote(), () => {
     before = evidence()
     upgrade()
     expect column(admin().get("/buildings"), "verdict")
@@ -137,7 +152,8 @@ test "a building that was saved with one vote is unseen once the server starts, 
 }
 
 test "the upgrade finishes, whenever a copy of the older build saves a grade from one vote" {
-  with_old_database(each(old_steps..=Migrations.steps.size), () => {
+  saved = graded_by_one_vote()
+  with_old_database(saved, each(saved.steps..=Migrations.steps.size), () => {
     // It casts a first vote, withdraws a second one, and lifts a ruling.
     _ = is_refused("""
       with voted as (insert into vote values ('u', 'ann', 'minor'))
@@ -157,30 +173,38 @@ test "the upgrade finishes, whenever a copy of the older build saves a grade fro
   })
 }
 
-// ## A database from when a move never reopened a building
-
-const steps_before_aftershocks = 18
+// ### From when a move never reopened a building
 
 // Building `moved` was moved into s1 after its aftershock.
-const pictured_rows: Sql = """
-  with accounts as (insert into account values ('val', 'validator')),
-  pictures as (
-    insert into picture values ('p1', 'aftershock', array['s1', 's2'], 0), ('p2', 'clearer', array['s3'], 0)),
-  latest as (insert into latest_picture values ('s1', 'p1'), ('s2', 'p1'), ('s3', 'p2')),
-  buildings as (
-    insert into building values
-      ('a', 'd', 'v', 's9', 0, 0, 'minor', 'first'), ('b', 'd', 'v', 's9', 0, 0, 'minor', 'first'),
-      ('c', 'd', 'v', 's1', 0, 0, 'minor', 'p1'), ('moved', 'd', 'v', 's1', 0, 0, 'minor', 'first')
-    returning code)
-  insert into ruling select code, 'minor', 'val', now() from buildings
-  """
+fn moved_without_reopening() -> OldDatabase {
+  OldDatabase {
+    steps: steps_before("create table aftershock"),
+    rows: """
+      with accounts as (insert into account values ('val', 'validator')),
+      pictures as (
+        insert into picture values ('p1', 'aftershock', array['s1', 's2'], 0), ('p2', 'clearer', array['s3'], 0)),
+      latest as (insert into latest_picture values ('s1', 'p1'), ('s2', 'p1'), ('s3', 'p2')),
+      buildings as (
+        insert into building values
+          ('a', 'd', 'v', 's9', 0, 0, 'minor', 'first'), ('b', 'd', 'v', 's9', 0, 0, 'minor', 'first'),
+          ('c', 'd', 'v', 's1', 0, 0, 'minor', 'p1'), ('moved', 'd', 'v', 's1', 0, 0, 'minor', 'first')
+        returning code)
+      insert into ruling select code, 'minor', 'val', now() from buildings
+      """,
+  }
+}
 
 test "an aftershock from before the upgrade counts for a new move, and not for one that's saved" {
-  steps = Migrations.steps[..steps_before_aftershocks] + [db.step("old_rows", pictured_rows)]
-  test_db.run(main.main, steps, autostart: false, () => {
+  with_old_database(moved_without_reopening(), () => {
     upgrade()
     scene.move(["a d v s2", "b d v s3", "c d v s2", "moved d v s1"])
     expect column(admin().get("/buildings"), "verdict") == "unseen minor minor minor"
     expect column(admin().get("/buildings"), "picture") == "p1 first p1 first"
+
+    // README.md says how to reopen it.
+    scene.move(["moved d v s2"])
+    expect scene.state("moved") == "minor first: ruled minor"
+    for square in ["s9", "s1"] { scene.move(["moved d v {square}"]) }
+    expect scene.state("moved") == "unseen p1:"
   })
 }
