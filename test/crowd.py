@@ -6,29 +6,27 @@ BUILDINGS, DISTRICTS and PER_SQUARE make it larger, for timing it by hand.
 import os
 from concurrent.futures import ThreadPoolExecutor
 
-from service import BATCH, call, code, join, running, timed
+from service import BATCH, batch, call, code, join, register, running, site, timed
 
 BUILDINGS = int(os.environ.get("BUILDINGS", 20_000))
 DISTRICTS = int(os.environ.get("DISTRICTS", 80))
 PER_SQUARE = int(os.environ.get("PER_SQUARE", 20))
 
 
-def batch(numbers, move=False):
-    return {"move": move, "buildings": [
-        {"code": code(n), "district": code(n * DISTRICTS // BUILDINGS), "village": code(n // 100),
-         "square": code(n // PER_SQUARE), "latitude": -28.123456789012, "longitude": -174.123456789012}
-        for n in numbers]}
+def sites(numbers):
+    return [site(code(n), district=code(n * DISTRICTS // BUILDINGS), village=code(n // 100),
+                 square=code(n // PER_SQUARE), latitude=-28.123456789012, longitude=-174.123456789012)
+            for n in numbers]
 
 
-def register():
-    call("POST", "/buildings", batch(range(BATCH + 1)), status=400)
-    for first in range(0, BUILDINGS, BATCH):
-        call("POST", "/buildings", batch(range(first, min(first + BATCH, BUILDINGS))))
+def register_all():
+    call("POST", "/buildings", batch(sites(range(BATCH + 1))), status=400)
+    register(sites(range(BUILDINGS)))
 
 
 def register_again():
     """The largest batch can be retried, and is refused if even its last building is elsewhere."""
-    again = batch(range(BATCH))
+    again = batch(sites(range(BATCH)))
     assert call("POST", "/buildings", again) == {"registered": BATCH}
     again["buildings"][-1]["longitude"] += 1e-12
     refusal = call("POST", "/buildings", again, status=409)
@@ -51,10 +49,10 @@ def crowd():
     def move():
         """Each move ends a district and starts another, and locks the buildings being voted on."""
         for turn in range(20):
-            moved = batch([*range(10), BUILDINGS - 1], move=True)
+            moved = batch(sites([*range(10), BUILDINGS - 1]), move=True)
             moved["buildings"][-1]["district"] = f"brief{turn}"
             call("POST", "/buildings", moved, copy=turn % 2)
-        call("POST", "/buildings", batch([BUILDINGS - 1], move=True))
+        call("POST", "/buildings", batch(sites([BUILDINGS - 1]), move=True))
 
     with ThreadPoolExecutor(len(tokens) + 1) as pool:
         writers = [pool.submit(move)] + [pool.submit(work, n) for n in range(len(tokens))]
@@ -85,7 +83,7 @@ def reports():
 
     # The square that's read last is found, once it has doubled and so matters most.
     last = code((BUILDINGS - 1) // PER_SQUARE)
-    doubled = batch(range(BUILDINGS - 2 * PER_SQUARE, BUILDINGS), move=True)
+    doubled = batch(sites(range(BUILDINGS - 2 * PER_SQUARE, BUILDINGS)), move=True)
     for building in doubled["buildings"]:
         building["square"] = last
     call("POST", "/buildings", doubled)
@@ -94,7 +92,7 @@ def reports():
 
 
 with running(copies=2):
-    timed(f"registering {BUILDINGS} buildings", register)
+    timed(f"registering {BUILDINGS} buildings", register_all)
     timed("sending a batch twice more", register_again)
     timed("the crowd", crowd)
     reports()

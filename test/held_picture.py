@@ -6,11 +6,10 @@ The picture is held at the very end of its commit, when it has every lock that i
 a request that waits for it is never answered, whatever the machine.
 """
 import contextlib
-import subprocess
 import time
 from concurrent.futures import ThreadPoolExecutor
 
-from service import PSQL, call, join, running, sql, wait_until
+from service import Transaction, batch, call, join, running, site, sql, wait_until
 
 INSIDE, OUTSIDE = 10_000, 1000
 SQUARES = [f"s{n}" for n in range(1000)]
@@ -47,18 +46,10 @@ def survey():
 
 
 @contextlib.contextmanager
-def holding(lock):
-    with subprocess.Popen(PSQL, stdin=subprocess.PIPE, stdout=subprocess.PIPE, text=True) as psql:
-        print(f"begin; select 'locked' from {lock};", file=psql.stdin, flush=True)
-        assert psql.stdout.readline() == "locked\n"
-        yield
-
-
-@contextlib.contextmanager
 def picture_under_way(code, squares, after_sending=lambda: None):
     body = {"code": code, "reason": "aftershock", "squares": squares}
     with ThreadPoolExecutor(1) as pool:
-        with holding("pg_advisory_lock(1, 1)"):
+        with Transaction("select pg_advisory_xact_lock(1, 1)"):
             picture = pool.submit(call, "POST", "/pictures", body, cora, patience=600)
             after_sending()
             wait_until(lambda: picture.done() or sql(IS_HELD) == "1", "the picture didn't reach its commit")
@@ -66,11 +57,6 @@ def picture_under_way(code, squares, after_sending=lambda: None):
             assert not picture.done(), picture.result()
         picture.result()
     assert sql(f"select count(distinct square) from building where picture = '{code}'") == str(len(squares))
-
-
-def batch(code, square):
-    return {"move": True, "buildings": [
-        {"code": code, "district": "d", "village": "v", "square": square, "latitude": 0, "longitude": 0}]}
 
 
 def work_on(building, copy):
@@ -111,11 +97,12 @@ def flood(picture, request, saved=None):
 def move_a_building_under_its_voters():
     """Their votes begin while it's outside the picture, and are stalled until that has been sent."""
     with ThreadPoolExecutor(FLOOD) as pool, contextlib.ExitStack() as stall:
-        stall.enter_context(holding("account where name like 'volunteer%' for update"))
+        locked = stall.enter_context(Transaction("select name from account where name like 'volunteer%' for update"))
+        assert len(locked.printed) == len(volunteers)
         sent = [pool.submit(call, "PUT", "/buildings/out999/vote", {"answer": "minor"}, token, status=(409, 503))
                 for token in volunteers[:10]]
         time.sleep(0.5)
-        call("POST", "/buildings", batch("out999", "s2"))
+        call("POST", "/buildings", batch([site("out999", square="s2")], move=True))
 
         def let_them_go():
             time.sleep(0.5)
@@ -142,7 +129,7 @@ def flood_with_each_write():
     flood("withdrawals", lambda n: ("DELETE", "/buildings/in0/vote", None, volunteers[n]))
     flood("rulings", lambda n: ("PUT", "/buildings/in0/ruling", answer("rulings"), validators[n]))
     flood("lifts", lambda n: ("DELETE", "/buildings/in0/ruling?picture=lifts", None, validators[n]))
-    flood("batches", lambda n: ("POST", "/buildings", batch(f"new{n}", "new")),
+    flood("batches", lambda n: ("POST", "/buildings", batch([site(f"new{n}", square="new")], move=True)),
           saved="building where square = 'new'")
     flood("pictures", lambda n: ("POST", "/pictures", clearer(f"other{n}"), coordinators[n]),
           saved="picture where code like 'other%'")

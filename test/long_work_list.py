@@ -5,7 +5,7 @@ BUILDINGS makes it larger, for timing it by hand.
 """
 import os
 
-from service import BATCH, call, code, join, running, sql, timed
+from service import call, code, join, register, running, site, sql, timed
 
 BUILDINGS = int(os.environ.get("BUILDINGS", 40_000))
 EVERY = range(BUILDINGS)
@@ -23,10 +23,7 @@ FILTERS = {
 
 def survey():
     """Two others grade every building. Postgres gathers its statistics before ann has a vote."""
-    for first in range(0, BUILDINGS, BATCH):
-        call("POST", "/buildings", {"buildings": [
-            {"code": code(n), "district": f"d{n % 2}", "village": "v", "square": f"s{n // 20}",
-             "latitude": 0, "longitude": 0} for n in EVERY[first:first + BATCH]]})
+    register(site(code(n), district=f"d{n % 2}", square=f"s{n // 20}") for n in EVERY)
     sql("""
         alter table vote set (autovacuum_enabled = false);
         update building set verdict = 'minor';

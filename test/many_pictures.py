@@ -4,11 +4,10 @@
 PER_SQUARE makes it larger, for timing it by hand.
 """
 import os
-import subprocess
 import time
 from concurrent.futures import ThreadPoolExecutor
 
-from service import BATCH, call, code, join, running, timed
+from service import batch, call, code, join, register, running, site, sql, timed
 
 SQUARES = [code(n) for n in range(1000)]
 PER_SQUARE = int(os.environ.get("PER_SQUARE", 20))
@@ -18,22 +17,19 @@ CROWD = 12
 REFUSALS = ["stale_picture", "picture_under_way"]
 
 
-def batch(numbers):
-    return {"buildings": [
-        {"code": code(n), "district": "d", "village": "v", "square": SQUARES[n % len(SQUARES)],
-         "latitude": 0, "longitude": 0} for n in numbers]}
+def sites(numbers):
+    return [site(code(n), square=SQUARES[n % len(SQUARES)]) for n in numbers]
 
 
 def survey():
     """Each answer goes to a quarter of the buildings, by two votes to one."""
-    for first in range(0, BUILDINGS, BATCH):
-        call("POST", "/buildings", batch(range(first, min(first + BATCH, BUILDINGS))))
+    register(sites(range(BUILDINGS)))
     for name in ["ann", "bob", "cy"]:
         join(name, "volunteer")
-    subprocess.run(["psql", "-Xq1", "-v", "ON_ERROR_STOP=1", os.environ["DATABASE_URL"], "-c", f"""
+    sql(f"""
         update building set verdict = (array{ANSWERS})[code::int % 4 + 1];
         insert into vote select code, name, case name when 'cy' then 'minor' else verdict end
-        from building, account"""], check=True)
+        from building, account""")
 
 
 def post(path, body, copy=0):
@@ -77,7 +73,7 @@ def all_at_once():
 
     with ThreadPoolExecutor(CROWD + 3) as pool:
         votes = [pool.submit(vote, n) for n in range(CROWD)]
-        added = pool.submit(post, "/buildings", batch(range(BUILDINGS, BUILDINGS + 100)))
+        added = pool.submit(post, "/buildings", batch(sites(range(BUILDINGS, BUILDINGS + 100))))
         first, second = pool.map(lambda copy: record("p3", "aftershock", copy), range(2))
     added.result()
 

@@ -4,9 +4,8 @@
 SQUARES makes it larger, for timing it by hand.
 """
 import os
-from concurrent.futures import ThreadPoolExecutor
 
-from service import BATCH, call, code, running, timed
+from service import call, code, register, running, site, timed
 
 SQUARES = int(os.environ.get("SQUARES", 110_000))
 DISTRICTS = [code(n) for n in range(3)]
@@ -15,14 +14,9 @@ DISTRICTS = [code(n) for n in range(3)]
 DOUBLED = [700, SQUARES // 2, SQUARES - 1]
 
 
-def register():
-    buildings = [
-        {"code": f"b{n}-{at}", "district": district, "village": "v", "square": code(square),
-         "latitude": 0, "longitude": 0}
-        for n, square in enumerate([*range(SQUARES), *DOUBLED]) for at, district in enumerate(DISTRICTS)]
-    batches = [{"buildings": buildings[first:first + BATCH]} for first in range(0, len(buildings), BATCH)]
-    with ThreadPoolExecutor(2) as pool:
-        list(pool.map(lambda batch: call("POST", "/buildings", batch), batches))
+def sites():
+    return [site(f"b{n}-{at}", district=district, square=code(square))
+            for n, square in enumerate([*range(SQUARES), *DOUBLED]) for at, district in enumerate(DISTRICTS)]
 
 
 def entry(square):
@@ -33,6 +27,6 @@ def entry(square):
 
 
 with running(copies=1):
-    timed("registering", register)
+    timed("registering", lambda: register(sites(), at_once=2))
     queue = timed("the queue", lambda: call("GET", "/queue?limit=500"))["items"]
     assert queue == [entry(square) for square in [*DOUBLED, *range(497)]], queue[:5]

@@ -3,23 +3,9 @@
 
 Each adds a vote that changes nothing by itself, and neither locks the building or sees the other's.
 """
-import subprocess
 import time
 
-from service import PSQL, join, running, sql
-
-
-def begin(level, statement):
-    psql = subprocess.Popen(PSQL, stdin=subprocess.PIPE, stdout=subprocess.PIPE, stderr=subprocess.PIPE, text=True)
-    print(f"begin isolation level {level}; {statement}; select 'done';", file=psql.stdin, flush=True)
-    assert psql.stdout.readline() == "done\n", psql.stderr.read()
-    return psql
-
-
-def is_saved(psql):
-    psql.communicate("commit;", timeout=60)
-    return psql.returncode == 0
-
+from service import Transaction, join, running, sql
 
 with running(copies=1):
     for name in ["ann", "bob"]:
@@ -32,10 +18,10 @@ for first_level in LEVELS:
         for then in ["", "; set constraints all immediate"]:
             building = sql("""
                 insert into building select 'b' || count(*), 'd', 'v', 's', 0, 0 from building returning code""")
-            first = begin(first_level, f"insert into vote values ('{building}', 'ann', 'minor'){then}")
-            second = begin(second_level, f"insert into vote values ('{building}', 'bob', 'minor')")
+            first = Transaction(f"insert into vote values ('{building}', 'ann', 'minor'){then}", first_level)
+            second = Transaction(f"insert into vote values ('{building}', 'bob', 'minor')", second_level)
             if then:
-                print("commit;", file=second.stdin, flush=True)
+                second.send("commit;")
                 time.sleep(0.2)
-            assert is_saved(first) and not is_saved(second), (first_level, second_level, then)
+            assert first.commit() and not second.commit(), (first_level, second_level, then)
             assert sql(f"select volunteer from vote where building = '{building}'") == "ann"

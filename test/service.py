@@ -5,6 +5,7 @@ import json
 import os
 import subprocess
 import time
+from concurrent.futures import ThreadPoolExecutor
 
 ADMIN = "the-admin-token-for-this-script"
 PORTS = [int(os.environ["PORT"]), int(os.environ["PORT"]) + 1]
@@ -29,8 +30,39 @@ def sql(statements):
     return subprocess.check_output([*PSQL, "-1c", statements], text=True).strip()
 
 
-def wait_until(is_true, complaint):
-    deadline = time.monotonic() + 120
+class Transaction:
+    """Runs the statements as another program would, and stays open with their locks.
+
+    It's rolled back at the end of a `with`, unless it has been committed.
+    """
+
+    def __init__(self, statements, level="read committed"):
+        pipe = subprocess.PIPE
+        self.psql = subprocess.Popen(PSQL, stdin=pipe, stdout=pipe, stderr=pipe, text=True)
+        self.send(f"begin isolation level {level}; {statements}; select 'open';")
+        self.printed = []
+        while (line := self.psql.stdout.readline()) != "open\n":
+            assert line, self.psql.stderr.read()
+            self.printed.append(line.strip())
+
+    def send(self, statements):
+        """Doesn't wait for them to run."""
+        print(statements, file=self.psql.stdin, flush=True)
+
+    def commit(self):
+        """Returns whether it was saved."""
+        self.psql.communicate("commit;", timeout=60)
+        return self.psql.returncode == 0
+
+    def __enter__(self):
+        return self
+
+    def __exit__(self, *failure):
+        self.psql.__exit__(*failure)
+
+
+def wait_until(is_true, complaint, patience=120):
+    deadline = time.monotonic() + patience
     while not is_true():
         assert time.monotonic() < deadline, complaint
         time.sleep(0.02)
@@ -74,3 +106,20 @@ def code(number):
 def join(name, role):
     call("PUT", f"/accounts/{name}", {"role": role})
     return call("POST", f"/accounts/{name}/token", status=201)["token"]
+
+
+def site(code, district="d", village="v", square="s", latitude=0, longitude=0):
+    """A building, as it's sent in a batch."""
+    return dict(code=code, district=district, village=village, square=square, latitude=latitude, longitude=longitude)
+
+
+def batch(sites, move=False):
+    return {"buildings": list(sites), "move": move}
+
+
+def register(sites, at_once=1):
+    """Sends any number of buildings, in the largest batches."""
+    sites = list(sites)
+    batches = [batch(sites[first:first + BATCH]) for first in range(0, len(sites), BATCH)]
+    with ThreadPoolExecutor(at_once) as pool:
+        list(pool.map(lambda body: call("POST", "/buildings", body), batches))

@@ -3,39 +3,25 @@
 
 A lock on the buildings makes each read as slow as this script likes, whatever the machine.
 """
-import contextlib
-import subprocess
 import time
 from concurrent.futures import ThreadPoolExecutor
 
-from service import PSQL, call, join, running
+from service import Transaction, call, join, register, running, site, sql, wait_until
 
 FLOOD = 40
 
 
-@contextlib.contextmanager
-def reads_held_up():
-    with subprocess.Popen(PSQL, stdin=subprocess.PIPE, stdout=subprocess.PIPE, text=True) as psql:
-        print("begin; lock table building; select 'locked';", file=psql.stdin, flush=True)
-        assert psql.stdout.readline() == "locked\n"
-        yield
-
-
 def reads_under_way():
-    count = "select count(*) from pg_locks where relation = 'building'::regclass and not granted"
-    return int(subprocess.check_output([*PSQL, "-c", count]))
+    return int(sql("select count(*) from pg_locks where relation = 'building'::regclass and not granted"))
 
 
 def wait_for_more_reads_than(count):
-    deadline = time.monotonic() + 15
-    while reads_under_way() <= count:
-        assert time.monotonic() < deadline, f"a read didn't get its turn, with {count} under way"
-        time.sleep(0.05)
+    wait_until(lambda: reads_under_way() > count, f"a read didn't get its turn, with {count} under way", patience=15)
 
 
 def flood(path, token, others_path=None):
     with ThreadPoolExecutor(FLOOD + 1) as pool:
-        with reads_held_up():
+        with Transaction("lock table building"):
             reads = [pool.submit(call, "GET", path, token=token) for _ in range(FLOOD)]
             wait_for_more_reads_than(0)
             time.sleep(1)  # for the rest to arrive
@@ -52,8 +38,7 @@ def flood(path, token, others_path=None):
 
 
 with running(copies=1):
-    call("POST", "/buildings", {"buildings": [
-        {"code": "b", "district": "d", "village": "v", "square": "s", "latitude": 0, "longitude": 0}]})
+    register([site("b")])
     flood("/buildings?verdict=disputed", join("ann", "volunteer"))
     flood("/buildings?not_voted_by=bob", join("bob", "volunteer"), others_path="/buildings")
     val = join("val", "validator")
