@@ -13,7 +13,8 @@
    exactly their number. That includes those that are ruled obscured.
 7. One district is declared worse than another only when their ranges don't overlap.
 8. Validators aren't sent to a square that can't affect the ranking while there's one that can. A
-   building that's ruled obscured is never a reason to send them, and never puts its square ahead.
+   building that's ruled obscured doesn't count for that, and they're never sent to a square whose
+   only uncertain buildings are ruled obscured.
 9. Nobody is shown who cast a vote, other than their own. So nobody may see another account's work
    list, not even a coordinator or the admin.
 10. Once the admin has replaced a token or changed a role, no write is saved under the old one.
